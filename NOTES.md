@@ -1,0 +1,14 @@
+# Notes
+
+## Open questions
+- SPEC.md doesn't say how large the grid is. A coordinate is any Int, and arithmetic that overflows panics, as an Int's does. Nothing wraps or clamps.
+- Hexagons of one radius tile the grid in two ways, which mirror each other, and SPEC.md doesn't choose. The package has only the one in which the cluster east of the origin's is centered on `Cell(2 * radius + 1, -radius)`.
+
+## Rules that must always hold
+1. Rotating or reflecting two cells never changes how far apart they are.
+2. An edge or a corner is the same value whichever of its cells I ask, and two different ones never share a value.
+3. Each cell is in exactly one cluster, and its cluster and place give me the cell back.
+4. A cell's row and column give me the same cell back, and every row and column is some cell's.
+5. A point rounds to the cell that it's in, or is refused. It never gets a far-off cell.
+6. A line joins its ends in the fewest steps with no gaps, and has the same cells from either end.
+7. A ring has every cell at its distance, once, and no others.
