@@ -1,0 +1,14 @@
+import hexgrid { Cell }
+
+// Generated cells are within 2^61 steps of the origin, where README.md says that nothing overflows.
+pub type Coordinate = Int where -(1 << 60) <= it <= 1 << 60
+
+// Every cell whose q and r are within `reach` of the center's.
+pub fn patch(center: Cell, reach: Int) -> List<Cell> {
+  var cells = List<Cell>()
+  for q in -reach..=reach {
+    for r in -reach..=reach { cells.push(Cell(center.q + q, center.r + r)) }
+  }
+
+  cells
+}
