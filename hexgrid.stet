@@ -7,6 +7,6 @@
 
 pub module
 
-part parts/vectors, parts/cells
+part parts/vectors, parts/cells, parts/symmetry
 
 import arrays

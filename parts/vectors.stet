@@ -1,8 +1,12 @@
-// Displacements, and the six that lead to a cell's neighbors.
+// Displacements, and the ways to a cell's sides and corners.
 part of hexgrid
 
 // The way from a cell to a neighbor, which is also the side that they share. They run clockwise.
 pub type Direction = east | south_east | south_west | west | north_west | north_east
+
+// The way from a cell's center to one of its corners. They run clockwise, and each is 30 degrees
+// past the Direction that has the same position.
+pub type Diagonal = south_east | south | south_west | north_west | north | north_east
 
 // A displacement from one cell to another.
 pub data Vector { q: Int, r: Int }
