@@ -1,5 +1,5 @@
 // Laws that compare several calls. This file is only here for its proofs, and can't be imported.
-import ./hexgrid { Cell, Direction, Mirror, steps, steps_between }
+import ./hexgrid { Cell, Corner, Diagonal, Direction, Edge, Mirror, steps, steps_between }
 
 // Together, these say that a distance is the length of the shortest walk.
 pub proof fn distance_is_the_fewest_steps(from: Cell, to: Cell) {
@@ -25,4 +25,45 @@ pub proof fn reflection_keeps_distance(a: Cell, b: Cell, mirror: Mirror, center:
 
 pub proof fn reflection_undoes_itself(cell: Cell, mirror: Mirror, center: Cell) {
   claim cell.reflected(mirror, center).reflected(mirror, center) == cell
+}
+
+// Where the middle of an edge is, in half steps.
+spec fn edge_position(cell: Cell, side: Direction) -> (Int, Int) {
+  (2 * cell.q + side.vector().q, 2 * cell.r + side.vector().r)
+}
+
+// Where a corner is, in thirds of a step.
+spec fn corner_position(cell: Cell, tip: Diagonal) -> (Int, Int) {
+  (q, r) = match tip {
+    :south_east => (1, 1)
+    :south => (-1, 2)
+    :south_west => (-2, 1)
+    :north_west => (-1, -1)
+    :north => (1, -2)
+    :north_east => (2, -1)
+  }
+
+  (3 * cell.q + q, 3 * cell.r + r)
+}
+
+pub proof fn an_edge_has_one_name(a: Cell, a_side: Direction, b: Cell, b_side: Direction) {
+  spec is_shared = edge_position(a, a_side) == edge_position(b, b_side)
+
+  claim (a.edge(a_side) == b.edge(b_side)) == is_shared
+}
+
+pub proof fn a_corner_has_one_name(a: Cell, a_tip: Diagonal, b: Cell, b_tip: Diagonal) {
+  spec is_shared = corner_position(a, a_tip) == corner_position(b, b_tip)
+
+  claim (a.corner(a_tip) == b.corner(b_tip)) == is_shared
+}
+
+// Nor can a second name be built by hand, or read from a file.
+pub proof fn no_other_name_exists(a: Edge, b: Edge, c: Corner, d: Corner) {
+  claim if edge_position(a.cell, a.side) == edge_position(b.cell, b.side) { a == b }
+  claim if corner_position(c.cell, c.tip) == corner_position(d.cell, d.tip) { c == d }
+}
+
+pub proof fn neighbors_agree_on_their_edge(a: Cell, b: Cell) {
+  claim a.edge_with(b) == b.edge_with(a)
 }

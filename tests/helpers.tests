@@ -1,4 +1,4 @@
-import hexgrid { Cell }
+import hexgrid { Cell, Diagonal, Direction, Mirror }
 
 // Generated cells are within 2^61 steps of the origin, where README.md says that nothing overflows.
 pub type Coordinate = Int where -(1 << 60) <= it <= 1 << 60
@@ -11,4 +11,9 @@ pub fn patch(center: Cell, reach: Int) -> List<Cell> {
   }
 
   cells
+}
+
+pub fn mirrors() -> List<Mirror> {
+  Direction.all.map(side => Mirror.through_edge(side))
+    + Diagonal.all.map(tip => Mirror.through_corner(tip))
 }

@@ -1,0 +1,94 @@
+// The edges and corners that cells share. Each is named after just one of its cells, and its type
+// allows no other name, so `==` and a Map's keys agree with the geometry.
+part of hexgrid
+
+// The border between two cells. Get one from `Cell.edge` or `Cell.edge_with`.
+pub data Edge { cell: Cell, side: Direction } where side is :east | :south_east | :south_west
+
+// The point where three cells meet. Get one from `Cell.corner`.
+pub data Corner { cell: Cell, tip: Diagonal } where tip is :north | :south
+
+pub fn Cell.edge(self, side: Direction) -> Edge {
+  match side {
+    :east | :south_east | :south_west => Edge { cell: self, side }
+    :west | :north_west | :north_east => Edge { cell: @neighbor(side), side: side.opposite() }
+  }
+}
+
+pub fn Cell.corner(self, tip: Diagonal) -> Corner {
+  match tip {
+    :north | :south => Corner { cell: self, tip }
+    :south_east => Corner { cell: @neighbor(:south_east), tip: :north }
+    :south_west => Corner { cell: @neighbor(:south_west), tip: :north }
+    :north_west => Corner { cell: @neighbor(:north_west), tip: :south }
+    :north_east => Corner { cell: @neighbor(:north_east), tip: :south }
+  }
+}
+
+// The six edges, clockwise from the east.
+pub fn Cell.edges(self) -> [Edge; 6] { arrays.map(Direction.all, side => @edge(side)) }
+
+// The six corners, clockwise from the southeast.
+pub fn Cell.corners(self) -> [Corner; 6] { arrays.map(Diagonal.all, tip => @corner(tip)) }
+
+// The edge that two cells share, or none if they aren't neighbors.
+pub fn Cell.edge_with(self, other: Cell) -> Edge? {
+  claim (result is not none) == (steps_between(self, other) == 1)
+
+  @edge(try @vector_to(other).direction())
+}
+
+// The cells on its two sides.
+pub fn Edge.cells(self) -> [Cell; 2] { [@cell, @cell.neighbor(@side)] }
+
+// The corners at its two ends.
+pub fn Edge.corners(self) -> [Corner; 2] {
+  end = Diagonal.all[Int(@side)]
+  [@cell.corner(end.rotated(-1)), @cell.corner(end)]
+}
+
+pub fn Edge.plus(self, vector: Vector) -> Edge { @cell.plus(vector).edge(@side) }
+
+pub fn Edge.rotated(self, turns: Int, center: Cell = origin) -> Edge {
+  @cell.rotated(turns, center).edge(@side.rotated(turns))
+}
+
+pub fn Edge.reflected(self, mirror: Mirror, center: Cell = origin) -> Edge {
+  @cell.reflected(mirror, center).edge(@side.reflected(mirror))
+}
+
+// The two sides of a cell that meet at this corner, in clockwise order.
+fn Diagonal.sides(self) -> (Direction, Direction) {
+  before = Direction.all[Int(self)]
+  (before, before.rotated(1))
+}
+
+// The three cells that meet here, in clockwise order.
+pub fn Corner.cells(self) -> [Cell; 3] {
+  (before, after) = @tip.sides()
+  [@cell, @cell.neighbor(before), @cell.neighbor(after)]
+}
+
+// The three edges that meet here, in clockwise order.
+pub fn Corner.edges(self) -> [Edge; 3] {
+  (before, after) = @tip.sides()
+  [@cell.edge(before), @cell.neighbor(before).edge(before.rotated(2)), @cell.edge(after)]
+}
+
+// The corner at the far end of each of `edges`, in the same order.
+pub fn Corner.neighbors(self) -> [Corner; 3] {
+  arrays.map(@edges(), edge => {
+    [start, end] = edge.corners()
+    if start == self { end } else { start }
+  })
+}
+
+pub fn Corner.plus(self, vector: Vector) -> Corner { @cell.plus(vector).corner(@tip) }
+
+pub fn Corner.rotated(self, turns: Int, center: Cell = origin) -> Corner {
+  @cell.rotated(turns, center).corner(@tip.rotated(turns))
+}
+
+pub fn Corner.reflected(self, mirror: Mirror, center: Cell = origin) -> Corner {
+  @cell.reflected(mirror, center).corner(@tip.reflected(mirror))
+}
