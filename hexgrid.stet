@@ -7,6 +7,6 @@
 
 pub module
 
-part parts/vectors, parts/cells, parts/symmetry, parts/borders
+part parts/vectors, parts/cells, parts/symmetry, parts/borders, parts/rings
 
 import arrays
