@@ -7,6 +7,6 @@
 
 pub module
 
-part parts/vectors, parts/cells, parts/symmetry, parts/borders, parts/rings
+part parts/vectors, parts/cells, parts/symmetry, parts/borders, parts/rings, parts/lines
 
 import arrays

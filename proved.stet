@@ -1,5 +1,7 @@
 // Laws that compare several calls. This file is only here for its proofs, and can't be imported.
-import ./hexgrid { Cell, Corner, Diagonal, Direction, Edge, Mirror, steps, steps_between }
+import ./hexgrid {
+  Cell, Corner, Diagonal, Direction, Edge, Mirror, is_rounded, steps, steps_between,
+}
 
 // Together, these say that a distance is the length of the shortest walk.
 pub proof fn distance_is_the_fewest_steps(from: Cell, to: Cell) {
@@ -66,4 +68,35 @@ pub proof fn no_other_name_exists(a: Edge, b: Edge, c: Corner, d: Corner) {
 
 pub proof fn neighbors_agree_on_their_edge(a: Cell, b: Cell) {
   claim a.edge_with(b) == b.edge_with(a)
+}
+
+pub proof fn a_line_has_no_gaps(from: Cell, to: Cell, step: Int) {
+  require 0 <= step < from.distance_to(to)
+
+  claim steps_between(from.toward(to, step), from.toward(to, step + 1)) == 1
+}
+
+pub proof fn a_line_is_the_same_from_either_end(from: Cell, to: Cell, done: Int, left: Int) {
+  require done >= 0 and left >= 0 and done + left == from.distance_to(to)
+  require done + left == to.distance_to(from)
+
+  claim from.toward(to, done) == to.toward(from, left)
+
+  forward = from.toward(to, done)
+  back = to.toward(from, left)
+  length = done + left
+  if length > 0 {
+    roundings_agree(forward.q - from.q, back.q - to.q, to.q - from.q, done, length)
+    if from.vector_to(to).s().abs() != length {
+      roundings_agree(forward.r - from.r, back.r - to.r, to.r - from.r, done, length)
+    }
+  }
+}
+
+// One coordinate is rounded to the same value, whichever end it's measured from.
+proof fn roundings_agree(forward: Int, back: Int, change: Int, step: Int, length: Int) {
+  require is_rounded(forward, change * step, length)
+  require is_rounded(back, -change * (length - step), length)
+
+  claim forward == change + back
 }
