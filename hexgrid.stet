@@ -7,6 +7,13 @@
 
 pub module
 
-part parts/vectors, parts/cells, parts/symmetry, parts/borders, parts/rings, parts/lines
+part parts/vectors
+part parts/cells
+part parts/symmetry
+part parts/borders
+part parts/rings
+part parts/lines
+part parts/clusters
+part proofs/clusters
 
 import arrays

@@ -1,0 +1,41 @@
+import hexgrid { Cell, Cluster, Radius, Vector, max_radius, origin }
+
+expect Cell(4, -1).divide(1) == (Cluster(Cell(1, 0), 1), Vector(1, 0))
+expect Cell(-7, 3).divide(0) == (Cluster(Cell(-7, 3), 0), Vector(0, 0))
+expect Cluster(Cell(1, 0), 2).center() == Cell(5, -2)
+expect Cluster(Cell(0, 1), 2).center() == Cell(2, 3)
+
+test "each cell is listed by just one cluster, which is the one that dividing gives" {
+  radius = each(0..=4)
+  var owners = Map<Cell, Cluster>()
+  for position in origin.disc(4) {
+    cluster = Cluster(position, radius)
+    for index, cell in cluster.cells() {
+      expect not owners.has(cell)
+      owners[cell] = cluster
+      expect cell.divide(radius) == (cluster, Vector.from_spiral_index(index))
+      expect cluster.has(cell) and not Cluster(position.neighbor(:east), radius).has(cell)
+    }
+  }
+
+  expect origin.disc(4 * radius + 4).all(cell => owners.has(cell))
+}
+
+test "clusters touch just when their positions are neighbors" {
+  cluster = Cluster(Cell(-3, 5), each(0..=4))
+  nearby = cluster.center().ring(cluster.radius + 1)
+  touching = nearby.map(cell => cell.divide(cluster.radius).0.position)
+  expect Set.of(touching) == Set.of(cluster.position.neighbors())
+}
+
+fn expect_rebuilt(cell: Cell, radius: Radius) {
+  (cluster, place) = cell.divide(radius)
+  expect cluster.cell(place) == cell
+}
+
+test "any cell is rebuilt" (cell: Cell, radius: Radius) { expect_rebuilt(cell, radius) }
+
+test "the farthest cells are rebuilt" {
+  ends = [Int.min_value(), 0, Int.max_value()]
+  expect_rebuilt(Cell(each(ends), each(ends)), each(0, 1, 2, max_radius))
+}
