@@ -14,6 +14,7 @@ part parts/borders
 part parts/rings
 part parts/lines
 part parts/clusters
+part parts/layouts
 part proofs/clusters
 
 import arrays

@@ -1,6 +1,6 @@
 // Laws that compare several calls. This file is only here for its proofs, and can't be imported.
 import ./hexgrid {
-  Cell, Corner, Diagonal, Direction, Edge, Mirror, is_rounded, steps, steps_between,
+  Cell, Corner, Diagonal, Direction, Edge, Layout, Mirror, is_rounded, steps, steps_between,
 }
 
 // Together, these say that a distance is the length of the shortest walk.
@@ -99,4 +99,14 @@ proof fn roundings_agree(forward: Int, back: Int, change: Int, step: Int, length
   require is_rounded(back, -change * (length - step), length)
 
   claim forward == change + back
+}
+
+pub proof fn every_row_and_column_has_its_own_cell(layout: Layout, row: Int, column: Int) {
+  claim layout.row_column(layout.cell(row, column)) == hexgrid.RowColumn { row, column }
+}
+
+pub proof fn a_row_and_column_give_the_cell_back(layout: Layout, cell: Cell) {
+  spec at = layout.row_column(cell)
+
+  claim layout.cell(at.row, at.column) == cell
 }
