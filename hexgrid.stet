@@ -15,6 +15,7 @@ part parts/rings
 part parts/lines
 part parts/clusters
 part parts/layouts
+part parts/planes
 part proofs/clusters
 
 import arrays

@@ -1,0 +1,91 @@
+import hexgrid { Cell, Layout, Orientation, Plane, Point, origin }
+import random
+import ./helpers { patch }
+
+fn gap(a: Point, b: Point) -> F64 { (a.x - b.x).hypot(a.y - b.y) }
+
+// Angles are clockwise from the east.
+fn polar(distance: F64, degrees: F64) -> Point {
+  Point(degrees.to_radians().cos(), degrees.to_radians().sin()) * distance
+}
+
+test "neighbors and corners are where trigonometry puts them" {
+  (orientation, tilt) = each((Orientation.pointy_top, 0.0), (Orientation.flat_top, 30.0))
+  middle = Point(100.0, -40.0)
+  plane = Plane(orientation, 10.0, middle)
+  for index in 0..6 {
+    degrees = tilt + 60.0 * F64(index)
+    neighbor = plane.center(origin.neighbors()[index])
+    expect gap(neighbor, middle + polar(F64(300).sqrt(), degrees)) < 1e-9
+    expect gap(plane.outline(origin)[index], middle + polar(10.0, degrees + 30.0)) < 1e-9
+  }
+}
+
+test "a point rounds to the cell whose center is nearest" {
+  plane = Plane(each(Orientation.all), 2.5, Point(3.0, -7.0))
+  var rng = random.new(1)
+  for _ in 0..20_000 {
+    point = Point(rng.float() - 0.5, rng.float() - 0.5) * 60.0
+    cell = plane.cell_at(point)
+    nearest = gap(point, plane.center(cell))
+    expect cell.neighbors().all(other => nearest <= gap(point, plane.center(other)))
+  }
+}
+
+test "a point on a border rounds to a cell that touches it" {
+  plane = Plane(each(Orientation.all), 1.0)
+  for cell in patch(origin, 4) {
+    for edge in cell.edges() {
+      [start, end] = edge.corners()
+      expect start.cells().has(plane.cell_at(plane.corner(start)))
+      expect edge.cells().has(plane.cell_at((plane.corner(start) + plane.corner(end)) / 2.0))
+    }
+  }
+}
+
+test "a stretched or reversed cell has the points just inside its outline" {
+  plane = Plane {
+    orientation: each(Orientation.all),
+    x_size: each(0.001, -40.0),
+    y_size: each(7.0, -1e6),
+    origin_at: Point(12.0, 34.0),
+  }
+
+  for cell in patch(origin, 3) {
+    for point in plane.outline(cell) {
+      expect plane.cell_at(point * 0.999 + plane.center(cell) * 0.001) == cell
+    }
+  }
+}
+
+type Roundable = Int where -(1 << 45) < it < 1 << 45
+
+test "a center rounds to its cell" (q: Roundable, r: Roundable, orientation: Orientation) {
+  plane = Plane(orientation, 0.7)
+  expect plane.cell_at(plane.center(Cell(q, r))) == Cell(q, r)
+}
+
+test "a point that has no cell is refused" {
+  plane = Plane(each(Orientation.all), 1.0)
+  expect plane.cell_at(Point(F64.nan(), 0.0)) fails :not_finite
+  expect plane.cell_at(Point(0.0, F64.infinity())) fails :not_finite
+  expect plane.cell_at(plane.center(Cell(0, -(1 << 46)))) fails :too_far
+  expect Plane(plane.orientation, 1e-300).cell_at(Point(1e300, 1e300)) fails :too_far
+
+  adrift = Plane { ..plane, origin_at: Point(F64.nan(), 0.0) }
+  expect adrift.cell_at(Point(0.0, 0.0)) fails :not_finite
+}
+
+// Row 0 and column 0 stay at the origin, so shifting the even ones moves the odd ones back.
+test "a layout shifts the rows or columns that its name says" {
+  (line, along) = (each(-3..=3), each(-2..=2))
+  (pointy, flat) = (Plane(:pointy_top, 1.0), Plane(:flat_top, 1.0))
+  shift = if line % 2 == 0 { 0.0 } else { 0.5 }
+  odd = F64(3).sqrt() * (F64(along) + shift)
+  even = F64(3).sqrt() * (F64(along) - shift)
+  across = 1.5 * F64(line)
+  expect gap(pointy.center(Layout.odd_rows.cell(line, along)), Point(odd, across)) < 1e-9
+  expect gap(pointy.center(Layout.even_rows.cell(line, along)), Point(even, across)) < 1e-9
+  expect gap(flat.center(Layout.odd_columns.cell(along, line)), Point(across, odd)) < 1e-9
+  expect gap(flat.center(Layout.even_columns.cell(along, line)), Point(across, even)) < 1e-9
+}
