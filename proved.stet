@@ -1,6 +1,7 @@
 // Laws that compare several calls. This file is only here for its proofs, and can't be imported.
 import ./hexgrid {
-  Cell, Corner, Diagonal, Direction, Edge, Layout, Mirror, is_rounded, steps, steps_between,
+  Cell, Corner, Diagonal, Direction, Edge, Layout, Mirror, Radius, RowColumn, is_rounded, steps,
+  steps_between,
 }
 
 // Together, these say that a distance is the length of the shortest walk.
@@ -102,11 +103,57 @@ proof fn roundings_agree(forward: Int, back: Int, change: Int, step: Int, length
 }
 
 pub proof fn every_row_and_column_has_its_own_cell(layout: Layout, row: Int, column: Int) {
-  claim layout.row_column(layout.cell(row, column)) == hexgrid.RowColumn { row, column }
+  claim layout.row_column(layout.cell(row, column)) == RowColumn { row, column }
 }
 
 pub proof fn a_row_and_column_give_the_cell_back(layout: Layout, cell: Cell) {
   spec at = layout.row_column(cell)
 
   claim layout.cell(at.row, at.column) == cell
+}
+
+// The laws above are about calls that return. The next three functions show that all such calls do,
+// for cells whose coordinates are in this range.
+spec fn is_in_safe_range(cell: Cell) -> Bool {
+  -(1 << 60) <= cell.q <= 1 << 60 and -(1 << 60) <= cell.r <= 1 << 60
+}
+
+pub fn moves_never_overflow(cell: Cell, center: Cell, turns: Int, mirror: Mirror) {
+  proved require is_in_safe_range(cell) and is_in_safe_range(center)
+
+  claim never panics
+
+  _ = cell.distance_to(center)
+  _ = cell.rotated(turns, center)
+  _ = cell.reflected(mirror, center)
+}
+
+pub fn names_never_overflow(cell: Cell, side: Direction, tip: Diagonal, layout: Layout) {
+  proved require is_in_safe_range(cell)
+
+  claim never panics
+
+  _ = cell.edge(side)
+  _ = cell.corner(tip)
+  at = layout.row_column(cell)
+  _ = layout.cell(at.row, at.column)
+}
+
+pub fn shapes_never_overflow(from: Cell, to: Cell, step: Int, radius: Radius) {
+  proved require is_in_safe_range(from) and is_in_safe_range(to)
+  proved require 0 <= step <= steps_between(from, to)
+
+  claim never panics
+
+  _ = from.toward(to, step)
+  _ = from.ring(radius)
+}
+
+// This one holds for every cell, even at the ends of Int's range.
+pub fn divide_and_rebuild(cell: Cell, radius: Radius) -> Cell {
+  claim never panics
+  claim result == cell
+
+  (cluster, place) = cell.divide(radius)
+  cluster.cell(place)
 }

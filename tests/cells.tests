@@ -1,4 +1,6 @@
-import hexgrid { Cell, Direction, Vector, origin }
+import hexgrid { Cell, Vector, origin }
+import sim
+import tasks
 import ./helpers { Coordinate, patch }
 
 expect Vector(1, 2).plus(Vector(3, -7)) == Vector(4, -5)
@@ -33,4 +35,11 @@ test "distance is what a breadth-first search finds" {
   }
 
   for cell in patch(start, 5) { expect found.get(cell) == start.distance_to(cell) }
+}
+
+test "an overflow panics, and doesn't wrap" {
+  sim.allow_panics(2)
+  last = Cell(Int.max_value(), 0)
+  expect tasks.isolated(() => last.neighbor(:east)) fails tasks.StopReport { .. }
+  expect tasks.isolated(() => last.distance_to(Cell(-1, 0))) fails tasks.StopReport { .. }
 }

@@ -1,6 +1,6 @@
 import hexgrid { Cell, Diagonal, Direction, Mirror }
 
-// Generated cells are within 2^61 steps of the origin, where README.md says that nothing overflows.
+// The range in which README.md says that geometry never overflows.
 pub type Coordinate = Int where -(1 << 60) <= it <= 1 << 60
 
 // Every cell whose q and r are within `reach` of the center's.
