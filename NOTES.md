@@ -12,3 +12,10 @@
 5. A point rounds to the cell that it's in, or is refused. It never gets a far-off cell.
 6. A line joins its ends in the fewest steps with no gaps, and has the same cells from either end.
 7. A ring has every cell at its distance, once, and no others.
+
+## Other rules
+- Where a line passes midway between two cells, it takes the one with the greater q, or if those are equal the greater r. So a rotated or reflected line may differ at such a tie.
+- A point on a border, or within a float's rounding error of one, rounds to one of the cells that touch there.
+- Neighbors, edges and rings start in the east and run clockwise, and corners start in the southeast. A disc is its rings, from the center outward.
+- A ring of radius 0 is its center, and a cluster of radius 0 is one cell.
+- In every layout the origin is at row 0 and column 0, and rows and columns may be negative.
