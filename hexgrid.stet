@@ -17,5 +17,3 @@ part parts/clusters
 part parts/layouts
 part parts/planes
 part proofs/clusters
-
-import arrays

@@ -26,10 +26,10 @@ pub fn Cell.corner(self, tip: Diagonal) -> Corner {
 }
 
 // The six edges, clockwise from the east.
-pub fn Cell.edges(self) -> [Edge; 6] { arrays.map(Direction.all, side => @edge(side)) }
+pub fn Cell.edges(self) -> [Edge; 6] { map_six(Direction.all, side => @edge(side)) }
 
 // The six corners, clockwise from the southeast.
-pub fn Cell.corners(self) -> [Corner; 6] { arrays.map(Diagonal.all, tip => @corner(tip)) }
+pub fn Cell.corners(self) -> [Corner; 6] { map_six(Diagonal.all, tip => @corner(tip)) }
 
 // The edge that two cells share, or none if they aren't neighbors.
 pub fn Cell.edge_with(self, other: Cell) -> Edge? {
@@ -77,10 +77,13 @@ pub fn Corner.edges(self) -> [Edge; 3] {
 
 // The corner at the far end of each of `edges`, in the same order.
 pub fn Corner.neighbors(self) -> [Corner; 3] {
-  arrays.map(@edges(), edge => {
-    [start, end] = edge.corners()
-    if start == self { end } else { start }
-  })
+  [first, second, third] = @edges()
+  [first.other_end(self), second.other_end(self), third.other_end(self)]
+}
+
+fn Edge.other_end(self, corner: Corner) -> Corner {
+  [start, end] = @corners()
+  if start == corner { end } else { start }
 }
 
 pub fn Corner.plus(self, vector: Vector) -> Corner { @cell.plus(vector).corner(@tip) }

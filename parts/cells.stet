@@ -34,7 +34,12 @@ pub fn Cell.neighbor(self, direction: Direction) -> Cell { @plus(direction.vecto
 
 // The six cells that touch this one, clockwise from the east.
 pub fn Cell.neighbors(self) -> [Cell; 6] {
-  arrays.map(Direction.all, direction => @neighbor(direction))
+  map_six(Direction.all, direction => @neighbor(direction))
+}
+
+// Like `map`, but makes an array, so that a search doesn't allocate at each cell.
+fn map_six<From, To: Plain>(items: [From; 6], f: fn(From) -> To) -> [To; 6] {
+  [f(items[0]), f(items[1]), f(items[2]), f(items[3]), f(items[4]), f(items[5])]
 }
 
 // The distance between two cells, for claims.

@@ -58,7 +58,7 @@ pub fn Plane.corner(self, corner: Corner) -> Point {
 
 // A cell's corners, to draw it by. Neighbors get exactly the same points for those that they share.
 pub fn Plane.outline(self, cell: Cell) -> [Point; 6] {
-  arrays.map(cell.corners(), corner => @corner(corner))
+  map_six(cell.corners(), corner => @corner(corner))
 }
 
 // The cell that a point is in. Within a float's rounding error of a border, it may be either cell.
