@@ -65,12 +65,14 @@ Cells, vectors, edges, corners and clusters are plain data, which you can compar
 For every cell and radius:
 - A cell is in exactly one cluster, and its cluster and place rebuild it. Dividing and rebuilding can't panic.
 
-For every call that doesn't overflow, and none does if its cells' coordinates are within ±2^60:
+For calls that return:
 - The distance between two cells is the fewest steps between them, and rotating or reflecting both doesn't change it.
 - Two edges, or two corners, are equal exactly when they're in the same place.
 - A ring has every cell at its distance, once, and no others.
 - A line joins its ends in the fewest steps, with no gaps, and has the same cells from either end.
 - Converting a cell to a row and column and back, or the other way around, changes nothing.
+
+On cells whose coordinates are within ±2^60, `distance_to`, `rotated`, `reflected`, `edge`, `corner`, `ring`, `toward` and converting to a row and column and back are also proved never to overflow.
 
 ## What's only tested
 - A point rounds to the nearest cell. Only that `cell_at` never panics is proved.

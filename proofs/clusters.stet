@@ -40,6 +40,8 @@ proof fn stripes_find_the_cluster(
     beside_line(q, r, place_q, place_r, radius, first, 2 * i + j)
     beside_line(r, -q - r, place_r, place_s, radius, second, j - i)
     beside_line(-q - r, q, place_s, place_q, radius, third, -i - 2 * j)
+
+    // One of the three coordinates is the largest, and so is the place's length.
     largest_is_within_radius(place_q, place_r, radius)
     largest_is_within_radius(place_r, place_s, radius)
     largest_is_within_radius(place_s, place_q, radius)
