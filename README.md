@@ -64,6 +64,7 @@ Cells, vectors, edges, corners and clusters are plain data, which you can compar
 ## What's proved
 For every cell and radius:
 - A cell is in exactly one cluster, and its cluster and place rebuild it. Dividing and rebuilding can't panic.
+- `Cluster.has` is true just for the cells within the cluster's radius of its center, agrees with `divide`, and can't panic.
 
 For calls that return:
 - The distance between two cells is the fewest steps between them, and rotating or reflecting both doesn't change it.

@@ -1,7 +1,7 @@
 // Laws that compare several calls. This file is only here for its proofs, and can't be imported.
 import ./hexgrid {
-  Cell, Corner, Diagonal, Direction, Edge, Layout, Mirror, Radius, RowColumn, is_rounded, steps,
-  steps_between,
+  Cell, Cluster, Corner, Diagonal, Direction, Edge, Layout, Mirror, Radius, RowColumn, is_rounded,
+  steps, steps_between,
 }
 
 // Together, these say that a distance is the length of the shortest walk.
@@ -110,6 +110,13 @@ pub proof fn a_row_and_column_give_the_cell_back(layout: Layout, cell: Cell) {
   spec at = layout.row_column(cell)
 
   claim layout.cell(at.row, at.column) == cell
+}
+
+pub proof fn just_one_cluster_has_a_cell(cell: Cell, radius: Radius, position: Cell) {
+  spec home = cell.divide(radius).0
+
+  claim home.has(cell)
+  claim Cluster(position, radius).has(cell) == (position == home.position)
 }
 
 // The laws above are about calls that return. The next three functions show that all such calls do,

@@ -48,12 +48,23 @@ pub fn Cluster.cell(self, place: Vector) -> Cell {
   Cell(Int(q + place.q), Int(r + place.r))
 }
 
-pub fn Cluster.center(self) -> Cell { @cell(Vector(0, 0)) }
+pub fn Cluster.center(self) -> Cell {
+  claim steps_from_center(self, result) == 0
+
+  @cell(Vector(0, 0))
+}
 
 // Its cells, in the order of their places' `spiral_index`.
 pub fn Cluster.cells(self) -> List<Cell> { @center().disc(@radius) }
 
-pub fn Cluster.has(self, cell: Cell) -> Bool { cell.divide(@radius).0 == self }
+// Whether the cell is within this cluster's radius of its center.
+pub fn Cluster.has(self, cell: Cell) -> Bool {
+  claim never panics
+  claim result == (steps_from_center(self, cell) <= @radius)
+
+  proof a_near_cell_is_in_the_cluster(cell, self)
+  cell.divide(@radius).0 == self
+}
 
 // A cell at the end of Int's range may be in a cluster whose center is beyond it.
 fn Cluster.wide_center(self) -> (i128, i128) {
@@ -72,6 +83,14 @@ pub spec fn is_placed(cell: Cell, cluster: Cluster, place: Vector) -> Bool {
   steps(place.q, place.r) <= radius
     and cell.q == center_q(position.q, position.r, radius) + place.q
     and cell.r == center_r(position.q, position.r, radius) + place.r
+}
+
+pub spec fn steps_from_center(cluster: Cluster, cell: Cell) -> Int {
+  Cluster { position, radius } = cluster
+  steps(
+    cell.q - center_q(position.q, position.r, radius),
+    cell.r - center_r(position.q, position.r, radius),
+  )
 }
 
 // The center of cluster (i, j).

@@ -83,6 +83,19 @@ pub proof fn clusters_never_overlap(cell: Cell, cluster: Cluster, place: Vector)
   centers_are_far_apart(found.q - cluster.position.q, found.r - cluster.position.r, cluster.radius)
 }
 
+proof fn a_near_cell_is_in_the_cluster(cell: Cell, cluster: Cluster) {
+  spec is_near = steps_from_center(cluster, cell) <= cluster.radius
+
+  claim if is_near { cell.divide(cluster.radius).0 == cluster }
+
+  if is_near {
+    Cluster { position, radius } = cluster
+    q = cell.q - center_q(position.q, position.r, radius)
+    r = cell.r - center_r(position.q, position.r, radius)
+    clusters_never_overlap(cell, cluster, Vector(q, r))
+  }
+}
+
 proof fn centers_are_far_apart(i: Int, j: Int, radius: Int) {
   require radius >= 0
 

@@ -1,4 +1,4 @@
-import hexgrid { Cell, Cluster, Radius, Vector, max_radius, origin }
+import hexgrid { Cell, Cluster, Direction, Radius, Vector, max_radius, origin }
 
 expect Cell(4, -1).divide(1) == (Cluster(Cell(1, 0), 1), Vector(1, 0))
 expect Cell(-7, 3).divide(0) == (Cluster(Cell(-7, 3), 0), Vector(0, 0))
@@ -28,9 +28,28 @@ test "clusters touch just when their positions are neighbors" {
   expect Set.of(touching) == Set.of(cluster.position.neighbors())
 }
 
+fn expect_ends_at_its_rim(cluster: Cluster) {
+  expect cluster.has(cluster.center())
+  for way in Direction.all {
+    rim = cluster.center().plus(way.vector().scaled(cluster.radius))
+    next = Cluster(cluster.position.neighbor(way), cluster.radius)
+    expect cluster.has(rim) and not next.has(rim)
+    expect next.has(rim.neighbor(way)) and not cluster.has(rim.neighbor(way))
+  }
+}
+
+test "any cluster ends at its rim, where the next begins" (q: i16, r: i16, radius: Radius) {
+  expect_ends_at_its_rim(Cluster(Cell(q, r), radius))
+}
+
+test "the largest clusters end at their rims" {
+  expect_ends_at_its_rim(Cluster(each(origin, Cell(-3, 5)), each(101, 1_000_000, max_radius)))
+}
+
 fn expect_rebuilt(cell: Cell, radius: Radius) {
   (cluster, place) = cell.divide(radius)
   expect cluster.cell(place) == cell
+  expect cluster.has(cell)
 }
 
 test "any cell is rebuilt" (cell: Cell, radius: Radius) { expect_rebuilt(cell, radius) }
