@@ -11,7 +11,7 @@
 4. A cell's row and column give me the same cell back, and every row and column is some cell's.
 5. A point rounds to the cell that it's in, or is refused. It never gets a far-off cell.
 6. A line joins its ends in the fewest steps with no gaps, and has the same cells from either end.
-7. A ring has every cell at its distance, once, and no others.
+7. A ring has every cell at its distance, once, and no others. A disc or a cluster has every cell within its radius, once, and no others.
 
 ## Other rules
 - Where a line passes midway between two cells, it takes the one with the greater q, or if those are equal the greater r. So a rotated or reflected line may differ at such a tie.

@@ -69,7 +69,8 @@ For every cell and radius:
 For calls that return:
 - The distance between two cells is the fewest steps between them, and rotating or reflecting both doesn't change it.
 - Two edges, or two corners, are equal exactly when they're in the same place.
-- A ring has every cell at its distance, once, and no others.
+- A ring has every cell at its distance, once, and no others. It starts in the east and walks clockwise.
+- A disc, or a cluster's list of cells, has every cell within its radius, once, and no others. A cell's position in it is its `spiral_index`, and `from_spiral_index` is the exact reverse.
 - A line joins its ends in the fewest steps, with no gaps, and has the same cells from either end.
 - Converting a cell to a row and column and back, or the other way around, changes nothing.
 
@@ -80,7 +81,7 @@ On cells whose coordinates are within ±2^60, `distance_to`, `rotated`, `reflect
 - Turns go clockwise, mirrors lie where they're said to, and layouts, planes and compass names match the picture.
 - Edges and corners list the right cells, edges and corners, and move with their cells.
 - A line takes the cells that are nearest to the true line.
-- The order of a ring, and all of discs, spiral indexes, rectangles and a cluster's list of cells.
+- Rectangles.
 - Clusters touch just when their positions are neighbors.
 
 The code is in parts/, and the laws that compare calls are in proved.stet and proofs/clusters.stet.

@@ -1,7 +1,7 @@
 // Laws that compare several calls. This file is only here for its proofs, and can't be imported.
 import ./hexgrid {
-  Cell, Cluster, Corner, Diagonal, Direction, Edge, Layout, Mirror, Radius, RowColumn, is_rounded,
-  steps, steps_between,
+  Cell, Cluster, Corner, Diagonal, Direction, Edge, Layout, Mirror, Radius, RowColumn, Vector,
+  cells_inside, is_rounded, steps, steps_between,
 }
 
 // Together, these say that a distance is the length of the shortest walk.
@@ -69,6 +69,33 @@ pub proof fn no_other_name_exists(a: Edge, b: Edge, c: Corner, d: Corner) {
 
 pub proof fn neighbors_agree_on_their_edge(a: Cell, b: Cell) {
   claim a.edge_with(b) == b.edge_with(a)
+}
+
+pub proof fn a_ring_is_a_clockwise_walk_from_the_east(center: Cell, radius: Radius, index: Int) {
+  require 0 <= index < 6 * radius
+
+  spec ring = center.ring(radius)
+  spec next = if index + 1 < 6 * radius { index + 1 } else { 0 }
+
+  claim ring[0].q == center.q + radius and ring[0].r == center.r
+  claim ring[1].r == center.r + 1
+  claim steps_between(ring[index], ring[next]) == 1
+}
+
+pub proof fn a_spiral_index_gives_the_vector_back(vector: Vector, index: Int) {
+  require index == vector.spiral_index()
+
+  claim Vector.from_spiral_index(index) == vector
+
+  found = Vector.from_spiral_index(index)
+  inner_rings_come_first(steps(found.q, found.r), steps(vector.q, vector.r))
+  inner_rings_come_first(steps(vector.q, vector.r), steps(found.q, found.r))
+}
+
+proof fn inner_rings_come_first(inner: Int, outer: Int) {
+  claim if 0 <= inner < outer {
+    cells_inside(inner) + max(6 * inner, 1) <= cells_inside(outer)
+  }
 }
 
 pub proof fn a_line_has_no_gaps(from: Cell, to: Cell, step: Int) {

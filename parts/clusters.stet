@@ -55,7 +55,20 @@ pub fn Cluster.center(self) -> Cell {
 }
 
 // Its cells, in the order of their places' `spiral_index`.
-pub fn Cluster.cells(self) -> List<Cell> { @center().disc(@radius) }
+pub fn Cluster.cells(self) -> List<Cell> {
+  spec center = @center()
+
+  claim result.size == cell_count(@radius)
+  claim every cell: Cell {
+    result.has(cell) == (steps_from_center(self, cell) <= @radius)
+  }
+
+  claim every index, cell in result {
+    spiral_position(cell.q - center.q, cell.r - center.r) == index
+  }
+
+  @center().disc(@radius)
+}
 
 // Whether the cell is within this cluster's radius of its center.
 pub fn Cluster.has(self, cell: Cell) -> Bool {

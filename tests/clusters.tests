@@ -21,6 +21,13 @@ test "each cell is listed by just one cluster, which is the one that dividing gi
   expect origin.disc(4 * radius + 4).all(cell => owners.has(cell))
 }
 
+test "a large cluster lists all of its cells" {
+  cluster = Cluster(Cell(-3, 5), 150)
+  cells = cluster.cells()
+  expect cells.size == 67_951 and Set.of(cells).size == cells.size
+  expect cells.all(cell => cluster.has(cell))
+}
+
 test "clusters touch just when their positions are neighbors" {
   cluster = Cluster(Cell(-3, 5), each(0..=4))
   nearby = cluster.center().ring(cluster.radius + 1)

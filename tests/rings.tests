@@ -24,7 +24,9 @@ test "a ring is a closed walk" {
 }
 
 test "a spiral index is a position in a disc" {
-  for index, cell in center.disc(20) {
+  disc = center.disc(300)
+  expect disc.size == 270_901 and disc.last() == center.plus(Vector(300, -1))
+  for index, cell in disc {
     expect center.vector_to(cell).spiral_index() == index
     expect center.plus(Vector.from_spiral_index(index)) == cell
   }
