@@ -72,16 +72,15 @@ For calls that return:
 - A ring has every cell at its distance, once, and no others. It starts in the east and walks clockwise.
 - A disc, or a cluster's list of cells, has every cell within its radius, once, and no others. A cell's position in it is its `spiral_index`, and `from_spiral_index` is the exact reverse.
 - A line joins its ends in the fewest steps, with no gaps, and has the same cells from either end.
-- Converting a cell to a row and column and back, or the other way around, changes nothing.
+- Converting a cell to a row and column and back, or the other way around, changes nothing. Each layout shifts the rows or columns that its name says, and its rectangle has just the rows and columns asked for, in reading order.
 
 On cells whose coordinates are within ±2^60, `distance_to`, `rotated`, `reflected`, `edge`, `corner`, `ring`, `toward` and converting to a row and column and back are also proved never to overflow.
 
 ## What's only tested
 - A point rounds to the nearest cell. Only that `cell_at` never panics is proved.
-- Turns go clockwise, mirrors lie where they're said to, and layouts, planes and compass names match the picture.
+- Turns go clockwise, mirrors lie where they're said to, and planes and compass names match the picture.
 - Edges and corners list the right cells, edges and corners, and move with their cells.
 - A line takes the cells that are nearest to the true line.
-- Rectangles.
 - Clusters touch just when their positions are neighbors.
 
 The code is in parts/, and the laws that compare calls are in proved.stet and proofs/clusters.stet.

@@ -9,6 +9,8 @@ pub type Layout = odd_rows | even_rows | odd_columns | even_columns
 pub data RowColumn { row: Int, column: Int }
 
 pub fn Layout.row_column(self, cell: Cell) -> RowColumn {
+  claim is_laid_at(self, cell, result.row, result.column)
+
   match self {
     :odd_rows | :even_rows => RowColumn { row: cell.r, column: cell.q + @drift(cell.r) }
     :odd_columns | :even_columns => RowColumn { row: cell.r + @drift(cell.q), column: cell.q }
@@ -16,6 +18,8 @@ pub fn Layout.row_column(self, cell: Cell) -> RowColumn {
 }
 
 pub fn Layout.cell(self, row: Int, column: Int) -> Cell {
+  claim is_laid_at(self, result, row, column)
+
   match self {
     :odd_rows | :even_rows => Cell(column - @drift(row), row)
     :odd_columns | :even_columns => Cell(column, row - @drift(column))
@@ -24,6 +28,9 @@ pub fn Layout.cell(self, row: Int, column: Int) -> Cell {
 
 // The cells of a rectangular board in reading order, starting from the origin.
 pub fn Layout.rectangle(self, rows: Size, columns: Size) -> List<Cell> {
+  claim result.size == rows * columns
+  claim every index, cell in result { is_laid_at(self, cell, index / columns, index % columns) }
+
   List.filled_by(rows * columns, index => @cell(index / columns, index % columns))
 }
 
@@ -32,5 +39,18 @@ fn Layout.drift(self, line: Int) -> Int {
   match self {
     :odd_rows | :odd_columns => line.floor_div(2)
     :even_rows | :even_columns => line.ceil_div(2)
+  }
+}
+
+// Whether a layout draws a cell at this row and column, for claims. It measures along a row or a
+// column in half cells. Line 0 stays at the origin, so shifting the even lines moves the odd ones
+// back.
+pub spec fn is_laid_at(layout: Layout, cell: Cell, row: Int, column: Int) -> Bool {
+  Cell { q, r } = cell
+  match layout {
+    :odd_rows => r == row and 2 * q + r == 2 * column + row.floor_mod(2)
+    :even_rows => r == row and 2 * q + r == 2 * column - row.floor_mod(2)
+    :odd_columns => q == column and 2 * r + q == 2 * row + column.floor_mod(2)
+    :even_columns => q == column and 2 * r + q == 2 * row - column.floor_mod(2)
   }
 }

@@ -16,3 +16,14 @@ test "a rectangle is in reading order" {
   expect Layout.odd_rows.rectangle(rows: 3, columns: 2) == expected
   expect Layout.odd_rows.rectangle(rows: 3, columns: 0).is_empty()
 }
+
+test "a rectangle follows its own layout" {
+  layout = each(Layout.all)
+  (rows, columns) = each((0, 3), (1, 1), (4, 5), (3, 1001), (1001, 3))
+  var expected = List<RowColumn>()
+  for row in 0..rows {
+    for column in 0..columns { expected.push(RowColumn { row, column }) }
+  }
+
+  expect layout.rectangle(rows, columns).map(cell => layout.row_column(cell)) == expected
+}
