@@ -69,6 +69,7 @@ For every cell and radius:
 For calls that return:
 - The distance between two cells is the fewest steps between them, and rotating or reflecting both doesn't change it.
 - Two edges, or two corners, are equal exactly when they're in the same place.
+- An edge lists the two cells and two corners that it touches, and `edge_with` finds the edge between two neighbors. A cell lists its edges and corners clockwise, and a corner does the same with its cells, edges and neighbors.
 - A ring has every cell at its distance, once, and no others. It starts in the east and walks clockwise.
 - A disc, or a cluster's list of cells, has every cell within its radius, once, and no others. A cell's position in it is its `spiral_index`, and `from_spiral_index` is the exact reverse.
 - A line joins its ends in the fewest steps, with no gaps, and has the same cells from either end.
@@ -79,7 +80,7 @@ On cells whose coordinates are within ±2^60, `distance_to`, `rotated`, `reflect
 ## What's only tested
 - A point rounds to the nearest cell. Only that `cell_at` never panics is proved.
 - Turns go clockwise, mirrors lie where they're said to, and planes and compass names match the picture.
-- Edges and corners list the right cells, edges and corners, and move with their cells.
+- Edges and corners move with their cells.
 - A line takes the cells that are nearest to the true line.
 - Clusters touch just when their positions are neighbors.
 

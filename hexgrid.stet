@@ -11,6 +11,7 @@ part parts/vectors
 part parts/cells
 part parts/symmetry
 part parts/borders
+part parts/spots
 part parts/rings
 part parts/lines
 part parts/clusters

@@ -1,7 +1,7 @@
 // Laws that compare several calls. This file is only here for its proofs, and can't be imported.
 import ./hexgrid {
   Cell, Cluster, Corner, Diagonal, Direction, Edge, Layout, Mirror, Radius, RowColumn, Vector,
-  cells_inside, is_rounded, steps, steps_between,
+  cells_inside, corner_position, edge_position, is_rounded, steps, steps_between,
 }
 
 // Together, these say that a distance is the length of the shortest walk.
@@ -28,25 +28,6 @@ pub proof fn reflection_keeps_distance(a: Cell, b: Cell, mirror: Mirror, center:
 
 pub proof fn reflection_undoes_itself(cell: Cell, mirror: Mirror, center: Cell) {
   claim cell.reflected(mirror, center).reflected(mirror, center) == cell
-}
-
-// Where the middle of an edge is, in half steps.
-spec fn edge_position(cell: Cell, side: Direction) -> (Int, Int) {
-  (2 * cell.q + side.vector().q, 2 * cell.r + side.vector().r)
-}
-
-// Where a corner is, in thirds of a step.
-spec fn corner_position(cell: Cell, tip: Diagonal) -> (Int, Int) {
-  (q, r) = match tip {
-    :south_east => (1, 1)
-    :south => (-1, 2)
-    :south_west => (-2, 1)
-    :north_west => (-1, -1)
-    :north => (1, -2)
-    :north_east => (2, -1)
-  }
-
-  (3 * cell.q + q, 3 * cell.r + r)
 }
 
 pub proof fn an_edge_has_one_name(a: Cell, a_side: Direction, b: Cell, b_side: Direction) {

@@ -9,6 +9,8 @@ pub data Edge { cell: Cell, side: Direction } where side is :east | :south_east 
 pub data Corner { cell: Cell, tip: Diagonal } where tip is :north | :south
 
 pub fn Cell.edge(self, side: Direction) -> Edge {
+  claim result.spot() == edge_position(self, side)
+
   match side {
     :east | :south_east | :south_west => Edge { cell: self, side }
     :west | :north_west | :north_east => Edge { cell: @neighbor(side), side: side.opposite() }
@@ -16,6 +18,8 @@ pub fn Cell.edge(self, side: Direction) -> Edge {
 }
 
 pub fn Cell.corner(self, tip: Diagonal) -> Corner {
+  claim result.spot() == corner_position(self, tip)
+
   match tip {
     :north | :south => Corner { cell: self, tip }
     :south_east => Corner { cell: @neighbor(:south_east), tip: :north }
@@ -26,23 +30,40 @@ pub fn Cell.corner(self, tip: Diagonal) -> Corner {
 }
 
 // The six edges, clockwise from the east.
-pub fn Cell.edges(self) -> [Edge; 6] { map_six(Direction.all, side => @edge(side)) }
+pub fn Cell.edges(self) -> [Edge; 6] {
+  claim every index, edge in result { edge == @edge(Direction.east.rotated(index)) }
+
+  map_six(Direction.all, side => @edge(side))
+}
 
 // The six corners, clockwise from the southeast.
-pub fn Cell.corners(self) -> [Corner; 6] { map_six(Diagonal.all, tip => @corner(tip)) }
+pub fn Cell.corners(self) -> [Corner; 6] {
+  claim every index, corner in result { corner == @corner(Diagonal.south_east.rotated(index)) }
+
+  map_six(Diagonal.all, tip => @corner(tip))
+}
 
 // The edge that two cells share, or none if they aren't neighbors.
 pub fn Cell.edge_with(self, other: Cell) -> Edge? {
   claim (result is not none) == (steps_between(self, other) == 1)
+  claim if result is some(edge) { edge.spot().is_midway(@spot(), other.spot()) }
 
   @edge(try @vector_to(other).direction())
 }
 
 // The cells on its two sides.
-pub fn Edge.cells(self) -> [Cell; 2] { [@cell, @cell.neighbor(@side)] }
+pub fn Edge.cells(self) -> [Cell; 2] {
+  claim steps_between(result[0], result[1]) == 1
+  claim @spot().is_midway(result[0].spot(), result[1].spot())
+
+  [@cell, @cell.neighbor(@side)]
+}
 
 // The corners at its two ends.
 pub fn Edge.corners(self) -> [Corner; 2] {
+  claim result[0].spot().gap(result[1].spot()) == side_length
+  claim @spot().is_midway(result[0].spot(), result[1].spot())
+
   end = Diagonal.all[Int(@side)]
   [@cell.corner(end.rotated(-1)), @cell.corner(end)]
 }
@@ -65,18 +86,24 @@ fn Diagonal.sides(self) -> (Direction, Direction) {
 
 // The three cells that meet here, in clockwise order.
 pub fn Corner.cells(self) -> [Cell; 3] {
+  claim @spot().is_circled(result[0].spot(), result[1].spot(), result[2].spot(), side_length)
+
   (before, after) = @tip.sides()
   [@cell, @cell.neighbor(before), @cell.neighbor(after)]
 }
 
 // The three edges that meet here, in clockwise order.
 pub fn Corner.edges(self) -> [Edge; 3] {
+  claim @spot().is_circled(result[0].spot(), result[1].spot(), result[2].spot(), side_length / 2)
+
   (before, after) = @tip.sides()
   [@cell.edge(before), @cell.neighbor(before).edge(before.rotated(2)), @cell.edge(after)]
 }
 
 // The corner at the far end of each of `edges`, in the same order.
 pub fn Corner.neighbors(self) -> [Corner; 3] {
+  claim every index, edge in @edges() { edge.spot().is_midway(@spot(), result[index].spot()) }
+
   [first, second, third] = @edges()
   [first.other_end(self), second.other_end(self), third.other_end(self)]
 }

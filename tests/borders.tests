@@ -18,6 +18,21 @@ test "a cell and its neighbors have 30 edges and 24 corners" {
   expect edges.size == 30 and corners.size == 24
 }
 
+test "a cell's edges run clockwise from the east" (q: Coordinate, r: Coordinate) {
+  cell = Cell(q, r)
+  sides = [Direction.east, :south_east, :south_west, :west, :north_west, :north_east]
+  expect cell.edges() == sides.map(side => cell.edge(side))
+}
+
+test "a corner's cells and edges run clockwise" {
+  (tip, second, third) =
+    each((Diagonal.north, Cell(0, -1), Cell(1, -1)), (Diagonal.south, Cell(0, 1), Cell(-1, 1)))
+
+  expect origin.corner(tip).cells() == [origin, second, third]
+  edges = [try origin.edge_with(second), try second.edge_with(third), try third.edge_with(origin)]
+  expect origin.corner(tip).edges() == edges
+}
+
 test "an edge agrees with what it touches" (q: Coordinate, r: Coordinate, side: Direction) {
   cell = Cell(q, r)
   edge = cell.edge(side)
