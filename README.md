@@ -68,6 +68,7 @@ For every cell and radius:
 
 For calls that return:
 - The distance between two cells is the fewest steps between them, and rotating or reflecting both doesn't change it.
+- Cells, edges and corners turn clockwise, reflect in the mirror that's named, and move together. The center is the origin unless another is given.
 - Two edges, or two corners, are equal exactly when they're in the same place.
 - An edge lists the two cells and two corners that it touches, and `edge_with` finds the edge between two neighbors. A cell lists its edges and corners clockwise, and a corner does the same with its cells, edges and neighbors.
 - A ring has every cell at its distance, once, and no others. It starts in the east and walks clockwise.
@@ -79,8 +80,7 @@ On cells whose coordinates are within ±2^60, `distance_to`, `rotated`, `reflect
 
 ## What's only tested
 - A point rounds to the nearest cell. Only that `cell_at` never panics is proved.
-- Turns go clockwise, mirrors lie where they're said to, and planes and compass names match the picture.
-- Edges and corners move with their cells.
+- Planes and compass names match the picture.
 - A line takes the cells that are nearest to the true line.
 - Clusters touch just when their positions are neighbors.
 

@@ -30,6 +30,23 @@ pub proof fn reflection_undoes_itself(cell: Cell, mirror: Mirror, center: Cell) 
   claim cell.reflected(mirror, center).reflected(mirror, center) == cell
 }
 
+pub proof fn rotation_defaults_to_the_origin(cell: Cell, edge: Edge, corner: Corner, turns: Int) {
+  claim cell.rotated(turns) == cell.rotated(turns, Cell(0, 0))
+  claim edge.rotated(turns) == edge.rotated(turns, Cell(0, 0))
+  claim corner.rotated(turns) == corner.rotated(turns, Cell(0, 0))
+}
+
+pub proof fn a_mirror_defaults_to_the_origin(
+  cell: Cell,
+  edge: Edge,
+  corner: Corner,
+  mirror: Mirror,
+) {
+  claim cell.reflected(mirror) == cell.reflected(mirror, Cell(0, 0))
+  claim edge.reflected(mirror) == edge.reflected(mirror, Cell(0, 0))
+  claim corner.reflected(mirror) == corner.reflected(mirror, Cell(0, 0))
+}
+
 pub proof fn an_edge_has_one_name(a: Cell, a_side: Direction, b: Cell, b_side: Direction) {
   spec is_shared = edge_position(a, a_side) == edge_position(b, b_side)
 

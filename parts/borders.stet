@@ -68,13 +68,21 @@ pub fn Edge.corners(self) -> [Corner; 2] {
   [@cell.corner(end.rotated(-1)), @cell.corner(end)]
 }
 
-pub fn Edge.plus(self, vector: Vector) -> Edge { @cell.plus(vector).edge(@side) }
+pub fn Edge.plus(self, vector: Vector) -> Edge {
+  claim result.spot() == @spot().plus(vector)
+
+  @cell.plus(vector).edge(@side)
+}
 
 pub fn Edge.rotated(self, turns: Int, center: Cell = origin) -> Edge {
+  claim result.spot() == @spot().rotated(turns, center.spot())
+
   @cell.rotated(turns, center).edge(@side.rotated(turns))
 }
 
 pub fn Edge.reflected(self, mirror: Mirror, center: Cell = origin) -> Edge {
+  claim result.spot().is_image_of(@spot(), mirror, center.spot())
+
   @cell.reflected(mirror, center).edge(@side.reflected(mirror))
 }
 
@@ -113,12 +121,20 @@ fn Edge.other_end(self, corner: Corner) -> Corner {
   if start == corner { end } else { start }
 }
 
-pub fn Corner.plus(self, vector: Vector) -> Corner { @cell.plus(vector).corner(@tip) }
+pub fn Corner.plus(self, vector: Vector) -> Corner {
+  claim result.spot() == @spot().plus(vector)
+
+  @cell.plus(vector).corner(@tip)
+}
 
 pub fn Corner.rotated(self, turns: Int, center: Cell = origin) -> Corner {
+  claim result.spot() == @spot().rotated(turns, center.spot())
+
   @cell.rotated(turns, center).corner(@tip.rotated(turns))
 }
 
 pub fn Corner.reflected(self, mirror: Mirror, center: Cell = origin) -> Corner {
+  claim result.spot().is_image_of(@spot(), mirror, center.spot())
+
   @cell.reflected(mirror, center).corner(@tip.reflected(mirror))
 }

@@ -48,3 +48,34 @@ internal spec fn Spot.turned(self, center: Spot) -> Spot {
   (q, r) = (@q - center.q, @r - center.r)
   Spot { q: center.q - r, r: center.r + q + r }
 }
+
+internal spec fn Spot.rotated(self, turns: Int, center: Spot) -> Spot {
+  match turns.floor_mod(6) {
+    0 => self
+    1 => @turned(center)
+    2 => @turned(center).turned(center)
+    3 => @across(center)
+    4 => @across(center).turned(center)
+    else => @across(center).turned(center).turned(center)
+  }
+}
+
+spec fn Spot.across(self, center: Spot) -> Spot {
+  Spot { q: 2 * center.q - @q, r: 2 * center.r - @r }
+}
+
+// Whether a mirror through `center` crosses the line between two spots in its middle, and at a
+// right angle.
+internal spec fn Spot.is_image_of(self, other: Spot, mirror: Mirror, center: Spot) -> Bool {
+  axis = match mirror {
+    :through_edge(side) => edge_position(origin, side)
+    :through_corner(tip) => corner_position(origin, tip)
+  }
+
+  (@q + other.q - 2 * center.q) * axis.r == (@r + other.r - 2 * center.r) * axis.q
+    and (@q - other.q) * (2 * axis.q + axis.r) + (@r - other.r) * (2 * axis.r + axis.q) == 0
+}
+
+internal spec fn Spot.plus(self, vector: Vector) -> Spot {
+  Spot { q: @q + 6 * vector.q, r: @r + 6 * vector.r }
+}

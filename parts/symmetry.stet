@@ -59,10 +59,14 @@ pub fn Vector.reflected(self, mirror: Mirror) -> Vector {
 
 // Rotates clockwise around `center`, by 60 degrees for each turn.
 pub fn Cell.rotated(self, turns: Int, center: Cell = origin) -> Cell {
+  claim result.spot() == @spot().rotated(turns, center.spot())
+
   center.plus(center.vector_to(self).rotated(turns))
 }
 
 // Reflects in a mirror that passes through `center`.
 pub fn Cell.reflected(self, mirror: Mirror, center: Cell = origin) -> Cell {
+  claim result.spot().is_image_of(@spot(), mirror, center.spot())
+
   center.plus(center.vector_to(self).reflected(mirror))
 }

@@ -91,6 +91,19 @@ test "a corner moves with its cells" {
   }
 }
 
+test "edges and corners turn and reflect around the origin by default" {
+  (side, tip) = (each(Direction.all), each(Diagonal.all))
+  for turns in -6..=6 {
+    expect origin.edge(side).rotated(turns) == origin.edge(side.rotated(turns))
+    expect origin.corner(tip).rotated(turns) == origin.corner(tip.rotated(turns))
+  }
+
+  for mirror in mirrors() {
+    expect origin.edge(side).reflected(mirror) == origin.edge(side.reflected(mirror))
+    expect origin.corner(tip).reflected(mirror) == origin.corner(tip.reflected(mirror))
+  }
+}
+
 data SavedGame { road: Edge, town: Corner }
 
 SavedGame is Json
