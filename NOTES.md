@@ -16,6 +16,7 @@
 ## Other rules
 - Where a line passes midway between two cells, it takes the one with the greater q, or if those are equal the greater r. So a rotated or reflected line may differ at such a tie.
 - A point on a border, or within a float's rounding error of one, rounds to one of the cells that touch there.
+- The limit of ±2^45 applies to a point's q and r before they're rounded. So the outer part of a cell at the limit is refused.
 - Neighbors, edges and rings start in the east and run clockwise, and corners start in the southeast. A disc is its rings, from the center outward.
 - A ring of radius 0 is its center, and a cluster of radius 0 is one cell.
 - In every layout the origin is at row 0 and column 0, and rows and columns may be negative.

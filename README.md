@@ -58,7 +58,7 @@ Cells, vectors, edges, corners and clusters are plain data, which you can compar
 - A coordinate is any Int. As with an Int, arithmetic that overflows panics, and never wraps. If cells come from outside, check that `q` and `r` are within ±2^60.
 - A radius is from 0 to `max_radius` (1,753,413,055), beyond which an Int can't count a disc's cells. `Radius.of(n)` checks one.
 - `ring`, `disc`, `line_to`, `rectangle` and `Cluster.cells` build lists, at 16 bytes a cell. Everything else takes constant time.
-- `cell_at` fails with `:not_finite` for a NaN or an infinity, and with `:too_far` beyond a coordinate of ±2^45, where floats get too coarse.
+- `cell_at` fails with `:not_finite` for a NaN or an infinity, and with `:too_far` for a point whose q or r is beyond ±2^45, where floats get too coarse.
 - A radius out of range, a place outside its cluster, a step off a line, a negative spiral index, or a cell size that's 0 or not finite is a caller's mistake. Each is checked at run time, and panics.
 
 ## What's proved

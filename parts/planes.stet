@@ -5,7 +5,7 @@ const root_3: F64 = F64(3).sqrt()
 
 // An F64 has 53 bits. Up to this coordinate, 8 are left to say where a point is in its cell. Much
 // farther out, rounding errors would be as large as the cells.
-const max_rounded_coordinate = 1 << 45
+const max_rounded_coordinate: F64 = F64(1 << 45)
 
 pub data Point { x: F64, y: F64 }
 
@@ -89,8 +89,12 @@ fn Plane.point(self, q: F64, r: F64) -> Point {
 
 // The point is in a rhombus whose corners are four cells' centers, and the nearest is one of those.
 fn nearest_cell(q: F64, r: F64) -> Cell? {
-  low_q = try q.floor().to_int(-max_rounded_coordinate, max_rounded_coordinate)
-  low_r = try r.floor().to_int(-max_rounded_coordinate, max_rounded_coordinate)
+  // The limit is written out, as README.md gives it, so that a change to the constant is noticed.
+  claim (result is not none) == (q.abs() <= F64(1 << 45) and r.abs() <= F64(1 << 45))
+
+  if not (q.abs() <= max_rounded_coordinate and r.abs() <= max_rounded_coordinate) { return none }
+  low_q = try q.floor().to_int()
+  low_r = try r.floor().to_int()
   (past_q, past_r) = (q - q.floor(), r - r.floor())
 
   // The point's projections on the two axes, in half steps.

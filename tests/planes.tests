@@ -1,4 +1,4 @@
-import hexgrid { Cell, Layout, Orientation, Plane, Point, origin }
+import hexgrid { Cell, Layout, Orientation, Plane, Point, Vector, origin }
 import random
 import ./helpers { patch }
 
@@ -74,6 +74,17 @@ test "a point that has no cell is refused" {
 
   adrift = Plane { ..plane, origin_at: Point(F64.nan(), 0.0) }
   expect adrift.cell_at(Point(0.0, 0.0)) fails :not_finite
+}
+
+test "rounding stops at 2^45, at both ends of both axes" {
+  plane = Plane(each(Orientation.all), each(1.0, -0.7))
+  way = each(Vector(1, 0), Vector(-1, 0), Vector(0, 1), Vector(0, -1), Vector(1, 1), Vector(-1, 1))
+  step = plane.center(origin.plus(way))
+  limit = 1 << 45
+  expect plane.cell_at(step * (F64(limit) - 0.125)) == origin.plus(way.scaled(limit))
+  for excess in [0.125, 0.875, 2.0, 1e15, 1e18, 1e30] {
+    expect plane.cell_at(step * (F64(limit) + excess)) fails :too_far
+  }
 }
 
 // Row 0 and column 0 stay at the origin, so shifting the even ones moves the odd ones back.
