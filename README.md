@@ -76,10 +76,12 @@ For calls that return:
 - A line joins its ends in the fewest steps, with no gaps, and has the same cells from either end.
 - Converting a cell to a row and column and back, or the other way around, changes nothing. Each layout shifts the rows or columns that its name says, and its rectangle has just the rows and columns asked for, in reading order.
 
+`cell_at` never panics, and fails with `:not_finite` just when the point or the plane's origin isn't finite. The rest of its proof starts from the point's fractional q and r. They're refused just when one is beyond ±2^45, and otherwise get the cell that they're in, to within a trillionth of a cell.
+
 On cells whose coordinates are within ±2^60, `distance_to`, `rotated`, `reflected`, `edge`, `corner`, `ring`, `toward` and converting to a row and column and back are also proved never to overflow.
 
 ## What's only tested
-- A point rounds to the nearest cell. Only that `cell_at` never panics is proved.
+- Converting between a point's x and y and its fractional q and r, in `cell_at`, `center`, `corner` and `outline`. So it's only tested that a point on a screen gets the cell that's drawn around it.
 - Planes and compass names match the picture.
 - A line takes the cells that are nearest to the true line.
 - Clusters touch just when their positions are neighbors.

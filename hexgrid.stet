@@ -18,3 +18,4 @@ part parts/clusters
 part parts/layouts
 part parts/planes
 part proofs/clusters
+part proofs/planes

@@ -5,7 +5,7 @@ const root_3: F64 = F64(3).sqrt()
 
 // An F64 has 53 bits. Up to this coordinate, 8 are left to say where a point is in its cell. Much
 // farther out, rounding errors would be as large as the cells.
-const max_rounded_coordinate: F64 = F64(1 << 45)
+const max_rounded_coordinate = 1 << 45
 
 pub data Point { x: F64, y: F64 }
 
@@ -64,6 +64,8 @@ pub fn Plane.outline(self, cell: Cell) -> [Point; 6] {
 // The cell that a point is in. Within a float's rounding error of a border, it may be either cell.
 pub fn Plane.cell_at(self, point: Point) -> Cell fails PointError {
   claim never panics
+  claim (fails :not_finite)
+    == not [point.x, point.y, @origin_at.x, @origin_at.y].all(number => number.is_finite())
 
   if not point.is_finite() or not @origin_at.is_finite() { fail :not_finite }
   x = (point.x - @origin_at.x) / @x_size
@@ -91,16 +93,47 @@ fn Plane.point(self, q: F64, r: F64) -> Point {
 fn nearest_cell(q: F64, r: F64) -> Cell? {
   // The limit is written out, as README.md gives it, so that a change to the constant is noticed.
   claim (result is not none) == (q.abs() <= F64(1 << 45) and r.abs() <= F64(1 << 45))
+  claim if result is some(cell) { is_in_hexagon(offset(q, cell.q), offset(r, cell.r)) }
 
-  if not (q.abs() <= max_rounded_coordinate and r.abs() <= max_rounded_coordinate) { return none }
-  low_q = try q.floor().to_int()
-  low_r = try r.floor().to_int()
+  // The floor of a point that's just past the upper limit would still be in range.
+  if q > F64(max_rounded_coordinate) or r > F64(max_rounded_coordinate) { return none }
+  low_q = try q.floor().to_int(-max_rounded_coordinate, max_rounded_coordinate)
+  low_r = try r.floor().to_int(-max_rounded_coordinate, max_rounded_coordinate)
   (past_q, past_r) = (q - q.floor(), r - r.floor())
+  step = nearest_in_rhombus(past_q, past_r)
+  cell = Cell(low_q, low_r).plus(step)
+  proof offset_from_floor(q, low_q, step.q)
+  proof offset_from_floor(r, low_r, step.r)
+  proof equal_offsets_agree(
+    past_q - F64(step.q),
+    past_r - F64(step.r),
+    offset(q, cell.q),
+    offset(r, cell.r),
+  )
+  cell
+}
+
+// The nearest of those four centers. It and the point are measured from the one at the floor.
+fn nearest_in_rhombus(q: F64, r: F64) -> Vector {
+  proved require 0.0 <= q <= 1.0 and 0.0 <= r <= 1.0
+
+  claim 0 <= result.q <= 1 and 0 <= result.r <= 1
+  claim is_in_hexagon(q - F64(result.q), r - F64(result.r))
 
   // The point's projections on the two axes, in half steps.
-  along_q = 2.0 * past_q + past_r
-  along_r = 2.0 * past_r + past_q
-  if along_q < 1.0 and along_r < 1.0 { return Cell(low_q, low_r) }
-  if along_q >= 2.0 and along_r >= 2.0 { return Cell(low_q + 1, low_r + 1) }
-  if past_q >= past_r { Cell(low_q + 1, low_r) } else { Cell(low_q, low_r + 1) }
+  along_q = 2.0 * q + r
+  along_r = 2.0 * r + q
+  if along_q < 1.0 and along_r < 1.0 { return Vector(0, 0) }
+  if along_q >= 2.0 and along_r >= 2.0 { return Vector(1, 1) }
+  if q >= r { Vector(1, 0) } else { Vector(0, 1) }
+}
+
+// `x - whole`, with both measured from x's floor so that the numbers stay small.
+spec fn offset(x: F64, whole: Int) -> F64 { (x - x.floor()) - (F64(whole) - x.floor()) }
+
+// Whether a displacement from a cell's center stays within its three pairs of opposite sides.
+spec fn is_in_hexagon(q: F64, r: F64) -> Bool {
+  opaque
+  side = 1.0 + 1e-12
+  (2.0 * q + r).abs() <= side and (2.0 * r + q).abs() <= side and (q - r).abs() <= side
 }

@@ -1,6 +1,6 @@
-import hexgrid { Cell, Layout, Orientation, Plane, Point, Vector, origin }
+import hexgrid { Cell, Diagonal, Layout, Orientation, Plane, Point, PointError, Vector, origin }
 import random
-import ./helpers { patch }
+import ./helpers { Coordinate, patch }
 
 fn gap(a: Point, b: Point) -> F64 { (a.x - b.x).hypot(a.y - b.y) }
 
@@ -64,6 +64,36 @@ test "a center rounds to its cell" (q: Roundable, r: Roundable, orientation: Ori
   plane = Plane(orientation, 0.7)
   expect plane.cell_at(plane.center(Cell(q, r))) == Cell(q, r)
 }
+
+test "a far cell has the points inside its outline" (q: Roundable, r: Roundable) {
+  plane = Plane(each(Orientation.all), each(1e-200, 0.7, -1e200))
+  cell = Cell(q, r)
+  for point in plane.outline(cell) {
+    inward = (plane.center(cell) - point) * 0.1
+    expect plane.cell_at(point + inward) == cell and plane.cell_at(point - inward) != cell
+  }
+}
+
+test "on any plane, a point gets a cell beside it or is refused" (plane: Plane, point: Point) {
+  from_origin = point - plane.origin_at
+  in_sides = Point(from_origin.x / plane.x_size, from_origin.y / plane.y_size)
+  cell = plane.cell_at(point) catch _ {
+    expect not (gap(in_sides, Point(0.0, 0.0)) < 1.49 * F64(1 << 45))
+    return
+  }
+
+  // A corner is one side from the center, and at the limit a float's steps are 1/128 of a side.
+  expect gap(in_sides, Plane(plane.orientation, 1.0).center(cell)) < 1.0 + 4.0 / 128.0
+}
+
+test "outlines meet exactly" (q: Coordinate, r: Coordinate, tip: Diagonal) {
+  plane = Plane(each(Orientation.all), 0.7, Point(0.1, -0.3))
+  corner = Cell(q, r).corner(tip)
+  expect corner.cells().all(cell => plane.outline(cell).has(plane.corner(corner)))
+}
+
+expect "{PointError.not_finite}".contains("isn't finite")
+expect "{PointError.too_far}".contains("too far")
 
 test "a point that has no cell is refused" {
   plane = Plane(each(Orientation.all), 1.0)
