@@ -86,4 +86,7 @@ On cells whose coordinates are within ±2^60, `distance_to`, `rotated`, `reflect
 - A line takes the cells that are nearest to the true line.
 - Clusters touch just when their positions are neighbors.
 
+## What's checked at run time
+The caller's mistakes under Limits panic, as do an overflow and building an edge or a corner under a second name. Reading a saved edge, corner or cluster that breaks its rule fails. It's tested, and not proved, that those checks are made.
+
 The code is in parts/, and the laws that compare calls are in proved.stet and proofs/clusters.stet.
