@@ -67,13 +67,14 @@ For every cell and radius:
 - `Cluster.has` is true just for the cells within the cluster's radius of its center, agrees with `divide`, and can't panic.
 
 For calls that return:
+- Adding, subtracting and scaling are exact.
 - The distance between two cells is the fewest steps between them, and rotating or reflecting both doesn't change it.
 - Cells, edges and corners turn clockwise, reflect in the mirror that's named, and move together. The center is the origin unless another is given.
 - Two edges, or two corners, are equal exactly when they're in the same place.
-- An edge lists the two cells and two corners that it touches, and `edge_with` finds the edge between two neighbors. A cell lists its edges and corners clockwise, and a corner does the same with its cells, edges and neighbors.
+- An edge lists the two cells and two corners that it touches, and `edge_with` finds the edge between two neighbors. A cell lists its neighbors, edges and corners clockwise, and a corner does the same with its cells, edges and neighbors.
 - A ring has every cell at its distance, once, and no others. It starts in the east and walks clockwise.
 - A disc, or a cluster's list of cells, has every cell within its radius, once, and no others. A cell's position in it is its `spiral_index`, and `from_spiral_index` is the exact reverse.
-- A line joins its ends in the fewest steps, with no gaps, and has the same cells from either end.
+- A line joins its ends in the fewest steps, with no gaps, and has the same cells from either end. Each of its cells holds the point that's as far along the true line.
 - Converting a cell to a row and column and back, or the other way around, changes nothing. Each layout shifts the rows or columns that its name says, and its rectangle has just the rows and columns asked for, in reading order.
 
 `cell_at` never panics, and fails with `:not_finite` just when the point or the plane's origin isn't finite. The rest of its proof starts from the point's fractional q and r. They're refused just when one is beyond ±2^45, and otherwise get the cell that they're in, to within a trillionth of a cell.
@@ -83,7 +84,6 @@ On cells whose coordinates are within ±2^60, `distance_to`, `rotated`, `reflect
 ## What's only tested
 - Converting between a point's x and y and its fractional q and r, in `cell_at`, `center`, `corner` and `outline`. So it's only tested that a point on a screen gets the cell that's drawn around it.
 - Planes and compass names match the picture.
-- A line takes the cells that are nearest to the true line.
 - Clusters touch just when their positions are neighbors.
 
 ## What's checked at run time

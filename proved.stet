@@ -4,6 +4,22 @@ import ./hexgrid {
   cells_inside, corner_position, edge_position, is_rounded, steps, steps_between,
 }
 
+// A claim's own arithmetic is exact, so these rule out wrapping and clamping.
+pub proof fn vector_arithmetic_is_exact(a: Vector, b: Vector, factor: Int) {
+  claim a.plus(b).q == a.q + b.q and a.plus(b).r == a.r + b.r
+  claim a.minus(b).q == a.q - b.q and a.minus(b).r == a.r - b.r
+  claim a.scaled(factor).q == a.q * factor and a.scaled(factor).r == a.r * factor
+  claim a.opposite().q == -a.q and a.opposite().r == -a.r
+  claim a.q + a.r + a.s() == 0
+}
+
+pub proof fn cell_arithmetic_is_exact(cell: Cell, move: Vector, way: Direction) {
+  claim cell.plus(move).q == cell.q + move.q and cell.plus(move).r == cell.r + move.r
+  claim cell.minus(move).q == cell.q - move.q and cell.minus(move).r == cell.r - move.r
+  claim cell.neighbor(way) == cell.plus(way.vector())
+  claim cell.q + cell.r + cell.s() == 0
+}
+
 // Together, these say that a distance is the length of the shortest walk.
 pub proof fn distance_is_the_fewest_steps(from: Cell, to: Cell) {
   spec distance = steps_between(from, to)

@@ -34,6 +34,8 @@ pub fn Cell.neighbor(self, direction: Direction) -> Cell { @plus(direction.vecto
 
 // The six cells that touch this one, clockwise from the east.
 pub fn Cell.neighbors(self) -> [Cell; 6] {
+  claim every index, cell in result { cell == @neighbor(Direction.east.rotated(index)) }
+
   map_six(Direction.all, direction => @neighbor(direction))
 }
 

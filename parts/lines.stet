@@ -21,6 +21,11 @@ pub fn Cell.toward(self, end: Cell, step: Int) -> Cell {
   claim steps_between(self, result) == step and steps_between(result, end) == total - step
   claim total == 0 or is_rounded(result.q - @q, (end.q - @q) * step, total)
   claim s_changes_most or is_rounded(result.r - @r, (end.r - @r) * step, total)
+  claim is_within_cell(
+    (end.q - @q) * step - (result.q - @q) * total,
+    (end.r - @r) * step - (result.r - @r) * total,
+    total,
+  )
 
   whole = @vector_to(end)
   length = whole.length()
@@ -61,4 +66,9 @@ fn rounded_share(change: Int, step: Int, length: Int) -> Int {
 // Whether `value` is the integer nearest to a fraction, or the greater of two that tie.
 internal spec fn is_rounded(value: Int, numerator: Int, denominator: Int) -> Bool {
   -denominator < 2 * (value * denominator - numerator) <= denominator
+}
+
+// Whether (q / scale, r / scale) from a cell's center is in that cell, or on its border.
+spec fn is_within_cell(q: Int, r: Int, scale: Int) -> Bool {
+  -scale <= 2 * q + r <= scale and -scale <= 2 * r + q <= scale and -scale <= q - r <= scale
 }
