@@ -79,7 +79,11 @@ For calls that return:
 
 `cell_at` never panics, and fails with `:not_finite` just when the point or the plane's origin isn't finite. The rest of its proof starts from the point's fractional q and r. They're refused just when one is beyond ±2^45, and otherwise get the cell that they're in, to within a trillionth of a cell.
 
-On cells whose coordinates are within ±2^60, `distance_to`, `rotated`, `reflected`, `edge`, `corner`, `ring`, `toward` and converting to a row and column and back are also proved never to overflow.
+On cells whose coordinates are within ±2^60, and the edges and corners named after them, these are also proved never to overflow. Running out of memory isn't covered.
+- `distance_to`, `rotated`, `reflected`, and converting to a row and column and back.
+- `edge`, `corner`, `edge_with`, and listing what a cell, an edge or a corner touches.
+- `ring`, `disc`, `line_to`, `toward`, and a `rectangle` whose cells an Int can count.
+- The `center` and `cells` of a cell's cluster, and the `spiral_index` of its place.
 
 ## What's only tested
 - Converting between a point's x and y and its fractional q and r, in `cell_at`, `center`, `corner` and `outline`. So it's only tested that a point on a screen gets the cell that's drawn around it.

@@ -1,7 +1,7 @@
 // Laws that compare several calls. This file is only here for its proofs, and can't be imported.
 import ./hexgrid {
-  Cell, Cluster, Corner, Diagonal, Direction, Edge, Layout, Mirror, Radius, RowColumn, Vector,
-  cells_inside, corner_position, edge_position, is_rounded, steps, steps_between,
+  Cell, Cluster, Corner, Diagonal, Direction, Edge, Layout, Mirror, Plane, Point, Radius, RowColumn,
+  Vector, cells_inside, corner_position, edge_position, is_rounded, steps, steps_between,
 }
 
 // A claim's own arithmetic is exact, so these rule out wrapping and clamping.
@@ -160,8 +160,8 @@ pub proof fn just_one_cluster_has_a_cell(cell: Cell, radius: Radius, position: C
   claim Cluster(position, radius).has(cell) == (position == home.position)
 }
 
-// The laws above are about calls that return. The next three functions show that all such calls do,
-// for cells whose coordinates are in this range.
+// The laws above are about calls that return. The functions below show that such calls do, for
+// cells whose coordinates are in this range.
 spec fn is_in_safe_range(cell: Cell) -> Bool {
   -(1 << 60) <= cell.q <= 1 << 60 and -(1 << 60) <= cell.r <= 1 << 60
 }
@@ -195,6 +195,71 @@ pub fn shapes_never_overflow(from: Cell, to: Cell, step: Int, radius: Radius) {
 
   _ = from.toward(to, step)
   _ = from.ring(radius)
+}
+
+pub fn neighbors_never_overflow(cell: Cell, other: Cell, edge: Edge, corner: Corner) {
+  proved require is_in_safe_range(cell) and is_in_safe_range(other)
+  proved require is_in_safe_range(edge.cell) and is_in_safe_range(corner.cell)
+
+  claim never panics
+
+  _ = (cell.neighbors(), cell.edges(), cell.corners(), cell.edge_with(other))
+  _ = (edge.cells(), edge.corners())
+  _ = (corner.cells(), corner.edges(), corner.neighbors())
+}
+
+pub fn border_moves_never_overflow(
+  edge: Edge,
+  corner: Corner,
+  center: Cell,
+  turns: Int,
+  mirror: Mirror,
+) {
+  proved require is_in_safe_range(edge.cell) and is_in_safe_range(corner.cell)
+  proved require is_in_safe_range(center)
+
+  claim never panics
+
+  _ = (edge.rotated(turns, center), edge.reflected(mirror, center))
+  _ = (corner.rotated(turns, center), corner.reflected(mirror, center))
+}
+
+// Running out of memory isn't covered.
+pub fn lists_never_overflow(
+  from: Cell,
+  to: Cell,
+  radius: Radius,
+  layout: Layout,
+  rows: Size,
+  columns: Size,
+) {
+  proved require is_in_safe_range(from) and is_in_safe_range(to)
+  proved require rows * columns <= Int.max_value()
+
+  claim never panics
+
+  _ = from.line_to(to)
+  _ = from.disc(radius)
+  _ = layout.rectangle(rows, columns)
+}
+
+pub fn places_never_overflow(cell: Cell, radius: Radius, index: Int) {
+  proved require is_in_safe_range(cell) and index >= 0
+
+  claim never panics
+
+  (cluster, place) = cell.divide(radius)
+  _ = place.spiral_index()
+  _ = Vector.from_spiral_index(index)
+  _ = (cluster.center(), cluster.cells())
+}
+
+// These calls claim never to panic, but that wouldn't stop a `require` from being added to them.
+pub fn lookups_take_any_input(cluster: Cluster, cell: Cell, plane: Plane, point: Point) {
+  claim never panics
+
+  _ = cluster.has(cell)
+  _ = plane.cell_at(point) catch _ {}
 }
 
 // This one holds for every cell, even at the ends of Int's range.
