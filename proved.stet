@@ -46,6 +46,11 @@ pub proof fn reflection_undoes_itself(cell: Cell, mirror: Mirror, center: Cell) 
   claim cell.reflected(mirror, center).reflected(mirror, center) == cell
 }
 
+pub proof fn opposites_point_opposite_ways(cell: Cell, side: Direction, tip: Diagonal) {
+  claim cell.spot().is_midway(edge_position(cell, side), edge_position(cell, side.opposite()))
+  claim cell.spot().is_midway(corner_position(cell, tip), corner_position(cell, tip.opposite()))
+}
+
 pub proof fn rotation_defaults_to_the_origin(cell: Cell, edge: Edge, corner: Corner, turns: Int) {
   claim cell.rotated(turns) == cell.rotated(turns, Cell(0, 0))
   claim edge.rotated(turns) == edge.rotated(turns, Cell(0, 0))

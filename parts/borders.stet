@@ -51,16 +51,17 @@ pub fn Cell.edge_with(self, other: Cell) -> Edge? {
   @edge(try @vector_to(other).direction())
 }
 
-// The cells on its two sides.
+// The cells on its two sides, starting with the one that it's named after.
 pub fn Edge.cells(self) -> [Cell; 2] {
-  claim steps_between(result[0], result[1]) == 1
+  claim result[0] == @cell and steps_between(result[0], result[1]) == 1
   claim @spot().is_midway(result[0].spot(), result[1].spot())
 
   [@cell, @cell.neighbor(@side)]
 }
 
-// The corners at its two ends.
+// The corners at its two ends, in clockwise order around the first of its cells.
 pub fn Edge.corners(self) -> [Corner; 2] {
+  claim result[1].spot() == result[0].spot().turned(@cell.spot())
   claim result[0].spot().gap(result[1].spot()) == side_length
   claim @spot().is_midway(result[0].spot(), result[1].spot())
 

@@ -28,10 +28,18 @@ pub fn Direction.reflected(self, mirror: Mirror) -> Direction {
 pub fn Direction.opposite(self) -> Direction { @rotated(3) }
 
 pub fn Diagonal.rotated(self, turns: Int) -> Diagonal {
+  spec before = corner_position(origin, self)
+
+  claim corner_position(origin, result) == before.rotated(turns, origin.spot())
+
   Diagonal.all[(Int(self) + turns.floor_mod(6)) % 6]
 }
 
 pub fn Diagonal.reflected(self, mirror: Mirror) -> Diagonal {
+  spec before = corner_position(origin, self)
+
+  claim corner_position(origin, result).is_image_of(before, mirror, origin.spot())
+
   Diagonal.north_east.rotated(mirror.turns() - Int(self))
 }
 
