@@ -19,5 +19,6 @@
 - The limit of ±2^45 applies to a point's q and r before they're rounded. So the outer part of a cell at the limit is refused.
 - Neighbors, edges and rings start in the east and run clockwise, and corners start in the southeast. A disc is its rings, from the center outward.
 - An edge lists the cell that it's named after first, and its corners clockwise around that cell. A corner's neighbors are in the order of its edges.
+- Cells and vectors sort by q, and then by r.
 - A ring of radius 0 is its center, and a cluster of radius 0 is one cell.
 - In every layout the origin is at row 0 and column 0, and rows and columns may be negative.

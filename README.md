@@ -89,8 +89,9 @@ On cells whose coordinates are within ±2^60, and the edges and corners named af
 - Converting between a point's x and y and its fractional q and r, in `cell_at`, `center`, `corner` and `outline`. So it's only tested that a point on a screen gets the cell that's drawn around it.
 - Planes and compass names match the picture.
 - Clusters touch just when their positions are neighbors.
+- The order in which cells and vectors sort.
 
 ## What's checked at run time
 The caller's mistakes under Limits panic, as do an overflow and building an edge or a corner under a second name. Reading a saved edge, corner or cluster that breaks its rule fails. It's tested, and not proved, that those checks are made.
 
-The code is in parts/, and the laws that compare calls are in proved.stet and proofs/clusters.stet.
+The code and its claims are in parts/, where spots.stet says where cells, edges and corners lie. The laws that compare calls are in proved.stet and proofs/.

@@ -17,6 +17,11 @@ test "neighbors run clockwise from the east" {
   expect Cell(2, 5).neighbors() == expected
 }
 
+test "cells and vectors sort by q, and then by r" (a: Cell, b: Cell) {
+  is_before = (a.q, a.r) < (b.q, b.r)
+  expect (a < b) == is_before and (Vector(a.q, a.r) < Vector(b.q, b.r)) == is_before
+}
+
 test "a move can be undone" (q: Coordinate, r: Coordinate, dq: Coordinate, dr: Coordinate) {
   moved = Cell(q, r).plus(Vector(dq, dr))
   expect moved.minus(Vector(dq, dr)) == Cell(q, r)

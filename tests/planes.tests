@@ -21,6 +21,17 @@ test "neighbors and corners are where trigonometry puts them" {
   }
 }
 
+test "any center is where trigonometry and each axis's size put it" (cell: Cell) {
+  (orientation, tilt) = each((Orientation.pointy_top, 0.0), (Orientation.flat_top, 30.0))
+  (x_size, y_size) = each((2.0, -5.0), (-0.25, 3.0))
+  along_q = polar(F64(3).sqrt() * F64(cell.q), tilt)
+  along_r = polar(F64(3).sqrt() * F64(cell.r), tilt + 60.0)
+
+  center = Plane { orientation, x_size, y_size }.center(cell)
+  error = gap(Point(center.x / x_size, center.y / y_size), along_q + along_r)
+  expect error <= 1e-14 * (F64(cell.q).abs() + F64(cell.r).abs())
+}
+
 test "a point rounds to the cell whose center is nearest" {
   plane = Plane(each(Orientation.all), 2.5, Point(3.0, -7.0))
   var rng = random.new(1)
