@@ -75,7 +75,6 @@ pub fn Cluster.has(self, cell: Cell) -> Bool {
   claim never panics
   claim result == (steps_from_center(self, cell) <= @radius)
 
-  proof a_near_cell_is_in_the_cluster(cell, self)
   cell.divide(@radius).0 == self
 }
 

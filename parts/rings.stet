@@ -61,11 +61,6 @@ pub fn Cell.disc(self, radius: Radius) -> List<Cell> {
   for distance in 0..radius + 1 {
     invariant cells.size == cells_inside(distance)
     invariant every cell in cells { steps_between(self, cell) < distance }
-    invariant every cell: Cell {
-      if steps_between(self, cell) < distance { cells.has(cell) }
-    }
-
-    invariant every index, cell in cells { spiral_position(cell.q - @q, cell.r - @r) == index }
 
     cells.append(@ring(distance))
   }

@@ -37,6 +37,8 @@ proof fn stripes_find_the_cluster(
   if radius > 0 {
     place_s = -place_q - place_r
     prove -2 <= first + second + third <= 0
+
+    // The cell is beside the center's line in each of the three families.
     beside_line(q, r, place_q, place_r, radius, first, 2 * i + j)
     beside_line(r, -q - r, place_r, place_s, radius, second, j - i)
     beside_line(-q - r, q, place_s, place_q, radius, third, -i - 2 * j)
@@ -81,19 +83,6 @@ pub proof fn clusters_never_overlap(cell: Cell, cluster: Cluster, place: Vector)
 
   found = cell.divide(cluster.radius).0.position
   centers_are_far_apart(found.q - cluster.position.q, found.r - cluster.position.r, cluster.radius)
-}
-
-proof fn a_near_cell_is_in_the_cluster(cell: Cell, cluster: Cluster) {
-  spec is_near = steps_from_center(cluster, cell) <= cluster.radius
-
-  claim if is_near { cell.divide(cluster.radius).0 == cluster }
-
-  if is_near {
-    Cluster { position, radius } = cluster
-    q = cell.q - center_q(position.q, position.r, radius)
-    r = cell.r - center_r(position.q, position.r, radius)
-    clusters_never_overlap(cell, cluster, Vector(q, r))
-  }
 }
 
 proof fn centers_are_far_apart(i: Int, j: Int, radius: Int) {

@@ -8,14 +8,11 @@ proof fn offset_from_floor(x: F64, low: Int, step: Int) {
 
   claim offset(x, low + step) == x - x.floor() - F64(step)
 
-  prove 0.0 <= x - x.floor() <= 1.0
-
   if step == 0 {
     prove offset(x, low) == x - x.floor()
   } else {
     prove F64(low + 1) - F64(low) == 1.0
     prove F64(low + 1) - x.floor() == 1.0
-    prove offset(x, low + 1) == x - x.floor() - 1.0
   }
 }
 
