@@ -141,3 +141,9 @@ test "a layout shifts the rows or columns that its name says" {
   expect gap(flat.center(Layout.odd_columns.cell(along, line)), Point(across, odd)) < 1e-9
   expect gap(flat.center(Layout.even_columns.cell(along, line)), Point(across, even)) < 1e-9
 }
+
+// Cell(12, 0) is about 2.08e308 from the origin, which is more than an F64 holds.
+const vast: Plane = Plane(:pointy_top, 1e307, origin_at: Point(-1e308, 0.0))
+
+expect vast.cell_at(Point(1e308, 0.0)) == Cell(12, 0)
+expect vast.center(Cell(12, 0)).x.is_near(1.0784609690826528e308, 1e294)
