@@ -85,9 +85,17 @@ test "a far cell has the points inside its outline" (q: Roundable, r: Roundable)
   }
 }
 
+// Two floats on opposite sides of 0 may be too far apart to subtract, so those are divided first.
+fn sides_between(from: F64, to: F64, size: F64) -> F64 {
+  if (from < 0.0) == (to < 0.0) { (to - from) / size } else { to / size - from / size }
+}
+
 test "on any plane, a point gets a cell beside it or is refused" (plane: Plane, point: Point) {
-  from_origin = point - plane.origin_at
-  in_sides = Point(from_origin.x / plane.x_size, from_origin.y / plane.y_size)
+  in_sides = Point(
+    sides_between(plane.origin_at.x, point.x, plane.x_size),
+    sides_between(plane.origin_at.y, point.y, plane.y_size),
+  )
+
   cell = plane.cell_at(point) catch _ {
     expect not (gap(in_sides, Point(0.0, 0.0)) < 1.49 * F64(1 << 45))
     return
@@ -95,6 +103,37 @@ test "on any plane, a point gets a cell beside it or is refused" (plane: Plane, 
 
   // A corner is one side from the center, and at the limit a float's steps are 1/128 of a side.
   expect gap(in_sides, Plane(plane.orientation, 1.0).center(cell)) < 1.0 + 4.0 / 128.0
+}
+
+fn in_units(point: Point, units: Point) -> Point { Point(point.x * units.x, point.y * units.y) }
+
+// Scaling by a power of two is exact, so the answers have to be too. The largest scales take the
+// origin and the points to both ends of an F64's range, and some points beyond it.
+test "a plane's units don't change its answers" (q: i8, r: i8, x: i8, y: i8) {
+  plane = Plane {
+    orientation: each(Orientation.all),
+    x_size: 0.7,
+    y_size: -1.3,
+    origin_at: Point(F64(x), F64(y)),
+  }
+
+  (x_power, y_power) = each((-900, 900), (1016, 0), (0, 1016), (1016, 1016))
+  units = Point(F64(1).ldexp(x_power), F64(1).ldexp(y_power))
+  scaled = Plane {
+    ..plane,
+    x_size: plane.x_size * units.x,
+    y_size: plane.y_size * units.y,
+    origin_at: in_units(plane.origin_at, units),
+  }
+
+  for cell in [Cell(q, r), Cell(2 * Int(q), 2 * Int(r))] {
+    expect scaled.center(cell) == in_units(plane.center(cell), units)
+    expect scaled.outline(cell) == plane.outline(cell).map(point => in_units(point, units))
+  }
+
+  for point in [Point(F64(q), F64(r)) * 1.99, Point(F64(x), F64(y)) * -1.99] {
+    expect scaled.cell_at(in_units(point, units)) == plane.cell_at(point)
+  }
 }
 
 test "outlines meet exactly" (q: Coordinate, r: Coordinate, tip: Diagonal) {
