@@ -68,8 +68,8 @@ pub fn Plane.cell_at(self, point: Point) -> Cell fails PointError {
     == not [point.x, point.y, @origin_at.x, @origin_at.y].all(number => number.is_finite())
 
   if not point.is_finite() or not @origin_at.is_finite() { fail :not_finite }
-  x = (point.x - @origin_at.x) / @x_size
-  y = (point.y - @origin_at.y) / @y_size
+  x = to_sides(point.x, @origin_at.x, @x_size)
+  y = to_sides(point.y, @origin_at.y, @y_size)
   cell = match @orientation {
     :pointy_top => nearest_cell(x / root_3 - y / 3.0, y / 1.5)
     :flat_top => nearest_cell(x / 1.5, y / root_3 - x / 3.0)
@@ -86,7 +86,20 @@ fn Plane.point(self, q: F64, r: F64) -> Point {
     :flat_top => (1.5 * q, root_3 * (r + q / 2.0))
   }
 
-  @origin_at + Point(x * @x_size, y * @y_size)
+  Point(from_sides(x, @origin_at.x, @x_size), from_sides(y, @origin_at.y, @y_size))
+}
+
+// How many of a cell's sides a position on one axis is from `start`. The gap between two floats may
+// be too large for a float, but half of it never is.
+fn to_sides(position: F64, start: F64, size: CellSize) -> F64 {
+  gap = position - start
+  if gap.is_finite() { gap / size } else { (position / 2.0 - start / 2.0) / size * 2.0 }
+}
+
+// The reverse of `to_sides`.
+fn from_sides(sides: F64, start: F64, size: CellSize) -> F64 {
+  gap = sides * size
+  if gap.is_finite() { start + gap } else { (start / 2.0 + sides / 2.0 * size) * 2.0 }
 }
 
 // The point is in a rhombus whose corners are four cells' centers, and the nearest is one of those.
