@@ -7,6 +7,7 @@ expect origin.corner(:north) == Cell(1, -1).corner(:south_west)
 expect origin.corner(:north).cells() == [origin, Cell(0, -1), Cell(1, -1)]
 expect origin.edge(:east).corners() == [origin.corner(:north_east), origin.corner(:south_east)]
 expect origin.edge_with(origin) is none and origin.edge_with(Cell(1, 1)) is none
+expect Cell(-5, 0).edge_with(Cell(Int.max_value(), 0)) is none
 
 test "a cell and its neighbors have 30 edges and 24 corners" {
   var edges = Set<Edge>(), corners = Set<Corner>()
