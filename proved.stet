@@ -277,11 +277,21 @@ pub fn places_never_overflow(cell: Cell, radius: Radius, index: Int) {
   _ = (cluster.center(), cluster.cells())
 }
 
-// These calls claim never to panic, but that wouldn't stop a `require` from being added to them.
-pub fn lookups_take_any_input(cluster: Cluster, cell: Cell, plane: Plane, point: Point) {
+// A caller checks outside input with these, so each has to answer whatever it's given. A function's
+// own `claim never panics` wouldn't stop a `require` from being added to it.
+pub fn lookups_take_any_input(
+  cluster: Cluster,
+  cell: Cell,
+  other: Cell,
+  vector: Vector,
+  plane: Plane,
+  point: Point,
+) {
   claim never panics
 
   _ = cluster.has(cell)
+  _ = cell.edge_with(other)
+  _ = vector.direction()
   _ = plane.cell_at(point) catch _ {}
 }
 
