@@ -48,7 +48,9 @@ pub fn Cell.edge_with(self, other: Cell) -> Edge? {
   claim (result is not none) == (steps_between(self, other) == 1)
   claim if result is some(edge) { edge.spot().is_midway(@spot(), other.spot()) }
 
-  @edge(try @vector_to(other).direction())
+  // Cells that are too far apart to subtract aren't neighbors.
+  step = Vector(try other.q.checked_sub(@q), try other.r.checked_sub(@r))
+  @edge(try step.direction())
 }
 
 // The cells on its two sides, starting with the one that it's named after.
