@@ -74,6 +74,7 @@ For calls that return:
 - An edge lists the two cells and two corners that it touches, and `edge_with` finds the edge between two neighbors. A cell lists its neighbors, edges and corners clockwise, and a corner does the same with its cells, edges and neighbors.
 - A ring has every cell at its distance, once, and no others. It starts in the east and walks clockwise.
 - A disc, or a cluster's list of cells, has every cell within its radius, once, and no others. A cell's position in it is its `spiral_index`, and `from_spiral_index` is the exact reverse.
+- Clusters of one radius touch just when their positions are neighbors.
 - A line joins its ends in the fewest steps, with no gaps, and has the same cells from either end. Each of its cells holds the point that's as far along the true line.
 - Converting a cell to a row and column and back, or the other way around, changes nothing. Each layout shifts the rows or columns that its name says, and its rectangle has just the rows and columns asked for, in reading order.
 
@@ -88,7 +89,6 @@ On cells whose coordinates are within ±2^60, and the edges and corners named af
 ## What's only tested
 - Converting between a point's x and y and its fractional q and r, in `cell_at`, `center`, `corner` and `outline`. So it's only tested that a point on a screen gets the cell that's drawn around it, or `:too_far`.
 - Planes and compass names match the picture.
-- Clusters touch just when their positions are neighbors.
 - The order in which cells and vectors sort.
 
 ## What's checked at run time
