@@ -80,7 +80,8 @@ For calls that return:
 
 `cell_at` never panics, and fails with `:not_finite` just when the point or the plane's origin isn't finite. The rest of its proof starts from the point's fractional q and r. They're refused just when one is beyond ±2^45, and otherwise get the cell that they're in, to within a trillionth of a cell.
 
-On cells whose coordinates are within ±2^60, and the edges and corners named after them, these are also proved never to overflow. Running out of memory isn't covered.
+On cells and vectors whose coordinates are within ±2^60, and the edges and corners named after those cells, these are also proved never to overflow. Running out of memory isn't covered.
+- `plus`, `minus`, `opposite`, `length`, `s`, and a `scaled` whose answer fits an Int.
 - `distance_to`, `rotated`, `reflected`, and converting to a row and column and back.
 - `edge`, `corner`, `edge_with`, and listing what a cell, an edge or a corner touches.
 - `ring`, `disc`, `line_to`, `toward`, and a `rectangle` whose cells an Int can count.

@@ -189,6 +189,26 @@ spec fn is_in_safe_range(cell: Cell) -> Bool {
   -(1 << 60) <= cell.q <= 1 << 60 and -(1 << 60) <= cell.r <= 1 << 60
 }
 
+pub fn sums_never_overflow(
+  cell: Cell,
+  edge: Edge,
+  corner: Corner,
+  a: Vector,
+  b: Vector,
+  factor: Int,
+) {
+  proved require is_in_safe_range(cell)
+  proved require is_in_safe_range(edge.cell) and is_in_safe_range(corner.cell)
+  proved require is_in_safe_range(Cell(a.q, a.r)) and is_in_safe_range(Cell(b.q, b.r))
+  proved require Int.min_value() <= a.q * factor <= Int.max_value()
+  proved require Int.min_value() <= a.r * factor <= Int.max_value()
+
+  claim never panics
+
+  _ = (a.plus(b), a.minus(b), a.scaled(factor), a.opposite(), a.length(), a.s())
+  _ = (cell.plus(a), cell.minus(a), cell.s(), edge.plus(a), corner.plus(a))
+}
+
 pub fn moves_never_overflow(cell: Cell, center: Cell, turns: Int, mirror: Mirror) {
   proved require is_in_safe_range(cell) and is_in_safe_range(center)
 
