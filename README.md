@@ -69,7 +69,7 @@ For every cell and radius:
 For calls that return:
 - Adding, subtracting and scaling are exact.
 - The distance between two cells is the fewest steps between them, and rotating or reflecting both doesn't change it.
-- Cells, edges and corners turn clockwise, reflect in the mirror that's named, and move together. The center is the origin unless another is given. Directions and diagonals turn and reflect the same way.
+- Cells, edges and corners turn clockwise, reflect in the mirror that's named, and move together. The center is the origin unless another is given. Vectors, directions and diagonals turn and reflect the same way.
 - Two edges, or two corners, are equal exactly when they're in the same place.
 - An edge lists the two cells and two corners that it touches, and `edge_with` finds the edge between two neighbors. A cell lists its neighbors, edges and corners clockwise, and a corner does the same with its cells, edges and neighbors.
 - A ring has every cell at its distance, once, and no others. It starts in the east and walks clockwise.

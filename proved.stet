@@ -1,7 +1,7 @@
 // Laws that compare several calls. This file is only here for its proofs, and can't be imported.
 import ./hexgrid {
   Cell, Cluster, Corner, Diagonal, Direction, Edge, Layout, Mirror, Plane, Point, Radius, RowColumn,
-  Vector, cells_inside, corner_position, edge_position, is_rounded, steps, steps_between,
+  Vector, cells_inside, corner_position, edge_position, is_rounded, origin, steps, steps_between,
 }
 
 // A claim's own arithmetic is exact, so these rule out wrapping and clamping.
@@ -44,6 +44,12 @@ pub proof fn reflection_keeps_distance(a: Cell, b: Cell, mirror: Mirror, center:
 
 pub proof fn reflection_undoes_itself(cell: Cell, mirror: Mirror, center: Cell) {
   claim cell.reflected(mirror, center).reflected(mirror, center) == cell
+}
+
+// A Direction's claims are in terms of these two calls, whose own claims only keep the length.
+pub proof fn vectors_turn_as_cells_do(vector: Vector, turns: Int, mirror: Mirror) {
+  claim origin.plus(vector.rotated(turns)) == origin.plus(vector).rotated(turns)
+  claim origin.plus(vector.reflected(mirror)) == origin.plus(vector).reflected(mirror)
 }
 
 pub proof fn opposites_point_opposite_ways(cell: Cell, side: Direction, tip: Diagonal) {
@@ -209,14 +215,16 @@ pub fn sums_never_overflow(
   _ = (cell.plus(a), cell.minus(a), cell.s(), edge.plus(a), corner.plus(a))
 }
 
-pub fn moves_never_overflow(cell: Cell, center: Cell, turns: Int, mirror: Mirror) {
+pub fn moves_never_overflow(cell: Cell, vector: Vector, center: Cell, turns: Int, mirror: Mirror) {
   proved require is_in_safe_range(cell) and is_in_safe_range(center)
+  proved require is_in_safe_range(Cell(vector.q, vector.r))
 
   claim never panics
 
   _ = cell.distance_to(center)
   _ = cell.rotated(turns, center)
   _ = cell.reflected(mirror, center)
+  _ = (vector.rotated(turns), vector.reflected(mirror))
 }
 
 pub fn names_never_overflow(cell: Cell, side: Direction, tip: Diagonal, layout: Layout) {
