@@ -36,7 +36,7 @@ demo/main.stet is a whole program, which draws a coverage map: `stet run demo/ma
           west (-1, 0)   (0, 0)   (1, 0) east
         south_west (-1, 1)   (0, 1) south_east
 
-A `Direction` names a side, and a `Diagonal` names a corner (`:north`, `:north_east` and so on). Those names suit hexagons with pointed tops. For flat tops, `import local/hexgrid/flat`, and write `flat.north` or `flat.east_corner`.
+A `Direction` names a side, and a `Diagonal` names a corner (`:north`, `:north_east` and so on). Those names suit hexagons with pointed tops. For flat tops, `import local/hexgrid/flat`, and write `flat.north` or `flat.east_corner`. Those are other names for the same values, so `flat.north` is printed and saved as `north_west`.
 
 ## What's in it
 | For | Use |
@@ -52,18 +52,20 @@ A `Direction` names a side, and a `Diagonal` names a corner (`:north`, `:north_e
 | Rows and columns | `Layout` (`odd_rows`, `even_rows`, `odd_columns` or `even_columns`): `row_column`, `cell`, `rectangle` |
 | Points | `Plane` (`:pointy_top` or `:flat_top`): `cell_at`, `center`, `corner`, `outline`. For a plot, set `x_size` and `y_size` separately. A negative `y_size` makes y grow upward. |
 
-Cells, vectors, edges, corners and clusters are plain data, which you can compare, use as keys and save inside your own records.
+Cells, vectors, edges, corners and clusters are plain data, which you can compare with `==`, use as keys and save inside your own records. Cells and vectors also sort.
 
 ## Limits
-- A coordinate is any Int. As with an Int, arithmetic that overflows panics, and never wraps. If cells come from outside, check that `q` and `r` are within ±2^60.
+- A coordinate is any Int. As with an Int, arithmetic that overflows panics, and never wraps. That can happen on the way to an answer that would fit, so if cells come from outside, check that `q` and `r` are within ±2^60.
+- Two answers outgrow an Int sooner: the `spiral_index` of a vector that's longer than `max_radius`, and the `center` of a cluster, which is about `2 * radius + 1` times as far out as its position. `Cluster.has` takes any cluster.
 - A radius is from 0 to `max_radius` (1,753,413,055), beyond which an Int can't count a disc's cells. `Radius.of(n)` checks one.
-- `ring`, `disc`, `line_to`, `rectangle` and `Cluster.cells` build lists, at 16 bytes a cell. Everything else takes constant time.
+- `ring`, `disc`, `line_to`, `rectangle` and `Cluster.cells` build lists, at 16 bytes a cell. Everything else takes constant time. A valid radius or line can need more memory than you have (a disc of radius 10,000 is 4.8 GB), so set a limit of your own on those that come from outside.
 - `cell_at` fails with `:not_finite` for a NaN or an infinity, and with `:too_far` for a point whose q or r is beyond ±2^45, where floats get too coarse.
-- A radius out of range, a place outside its cluster, a step off a line, a negative spiral index, or a cell size that's 0 or not finite is a caller's mistake. Each is checked at run time, and panics.
+- `center`, `corner` and `outline` never fail, and are only as good as an F64. If cells are smaller than the gap between floats where they lie, a center may fall in another cell, so subtract a start from large values such as timestamps in nanoseconds. A point beyond an F64's range is infinite.
+- A radius out of range, a negative number of rows or columns, a place outside its cluster, a step off a line, a negative spiral index, or a cell size that's 0 or not finite is a caller's mistake. Each is checked at run time, and panics.
 
 ## What's proved
 For every cell and radius:
-- A cell is in exactly one cluster, and its cluster and place rebuild it. Dividing and rebuilding can't panic.
+- A cell is in exactly one cluster of that radius, and its cluster and place rebuild it. Dividing and rebuilding can't panic.
 - `Cluster.has` is true just for the cells within the cluster's radius of its center, agrees with `divide`, and can't panic.
 
 For calls that return:
@@ -71,25 +73,26 @@ For calls that return:
 - The distance between two cells is the fewest steps between them, and rotating or reflecting both doesn't change it.
 - Cells, edges and corners turn clockwise, reflect in the mirror that's named, and move together. The center is the origin unless another is given. Vectors, directions and diagonals turn and reflect the same way.
 - Two edges, or two corners, are equal exactly when they're in the same place.
-- An edge lists the two cells and two corners that it touches, and `edge_with` finds the edge between two neighbors. A cell lists its neighbors, edges and corners clockwise, and a corner does the same with its cells, edges and neighbors.
+- An edge lists the two cells and two corners that it touches, and `edge_with` finds the edge between two neighbors, or none for any other two cells. A cell lists its neighbors, edges and corners clockwise, and a corner does the same with its cells, edges and neighbors.
 - A ring has every cell at its distance, once, and no others. It starts in the east and walks clockwise.
 - A disc, or a cluster's list of cells, has every cell within its radius, once, and no others. A cell's position in it is its `spiral_index`, and `from_spiral_index` is the exact reverse.
 - Clusters of one radius touch just when their positions are neighbors.
 - A line joins its ends in the fewest steps, with no gaps, and has the same cells from either end. Each of its cells holds the point that's as far along the true line.
 - Converting a cell to a row and column and back, or the other way around, changes nothing. Each layout shifts the rows or columns that its name says, and its rectangle has just the rows and columns asked for, in reading order.
 
-`cell_at` never panics, and fails with `:not_finite` just when the point or the plane's origin isn't finite. The rest of its proof starts from the point's fractional q and r. They're refused just when one is beyond ±2^45, and otherwise get the cell that they're in, to within a trillionth of a cell.
+`edge_with`, `Vector.direction` and `cell_at` never panic. `cell_at` fails with `:not_finite` just when the point or the plane's origin isn't finite. The rest of its proof starts from the point's fractional q and r. They're refused just when one is beyond ±2^45, and otherwise get the cell that they're in, to within a trillionth of a cell.
 
 On cells and vectors whose coordinates are within ±2^60, and the edges and corners named after those cells, these are also proved never to overflow. Running out of memory isn't covered.
 - `plus`, `minus`, `opposite`, `length`, `s`, and a `scaled` whose answer fits an Int.
 - `distance_to`, `rotated`, `reflected`, and converting to a row and column and back.
-- `edge`, `corner`, `edge_with`, and listing what a cell, an edge or a corner touches.
+- `edge`, `corner`, and listing what a cell, an edge or a corner touches.
 - `ring`, `disc`, `line_to`, `toward`, and a `rectangle` whose cells an Int can count.
 - The `center` and `cells` of a cell's cluster, and the `spiral_index` of its place.
 
 ## What's only tested
 - Converting between a point's x and y and its fractional q and r, in `cell_at`, `center`, `corner` and `outline`. So it's only tested that a point on a screen gets the cell that's drawn around it, or `:too_far`.
 - Planes and compass names match the picture.
+- Which of two cells a line takes where it passes midway between them.
 - The order in which cells and vectors sort.
 
 ## What's checked at run time

@@ -51,6 +51,11 @@ test "a place is inside its cluster" {
   expect_panic(() => cluster.cell(place))
 }
 
+test "a rectangle's rows and columns aren't negative" {
+  (rows, columns) = each((-1, 0), (0, -1), (-1, -1))
+  expect_panic(() => Layout.odd_rows.rectangle(rows, columns))
+}
+
 test "a step is on its line" {
   end = each(origin, Cell(3, -1))
   step = each(-1, origin.distance_to(end) + 1)
