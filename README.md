@@ -60,7 +60,7 @@ Cells, vectors, edges, corners and clusters are plain data, which you can compar
 - A radius is from 0 to `max_radius` (1,753,413,055), beyond which an Int can't count a disc's cells. `Radius.of(n)` checks one.
 - `ring`, `disc`, `line_to`, `rectangle` and `Cluster.cells` build lists, at 16 bytes a cell. Everything else takes constant time. A valid radius or line can need more memory than you have (a disc of radius 10,000 is 4.8 GB), so set a limit of your own on those that come from outside.
 - `cell_at` fails with `:not_finite` for a NaN or an infinity, and with `:too_far` for a point whose q or r is beyond ±2^45, where floats get too coarse.
-- `center`, `corner` and `outline` never fail, and are only as good as an F64. If cells are smaller than the gap between floats where they lie, a center may fall in another cell, so subtract a start from large values such as timestamps in nanoseconds. A point beyond an F64's range is infinite.
+- `center`, `corner` and `outline` are only as good as an F64, and give no warning where that falls short. If cells are smaller than the gap between floats where they lie, a center may fall in another cell, so subtract a start from large values such as timestamps in nanoseconds. A point beyond an F64's range is infinite.
 - A radius out of range, a negative number of rows or columns, a place outside its cluster, a step off a line, a negative spiral index, or a cell size that's 0 or not finite is a caller's mistake. Each is checked at run time, and panics.
 
 ## What's proved
