@@ -1,10 +1,7 @@
 # Notes
 
 ## Open questions
-- SPEC.md doesn't say how large the grid is. A coordinate is any Int, and arithmetic that overflows panics, as an Int's does. Nothing wraps or clamps. Beyond ±2^60, calls such as `s`, `rotated` and `reflected` may panic on the way to an answer that would fit. Should they compute in 128 bits instead?
-- Should a list that's too large for memory be a failure that the caller can catch? Today `origin.disc(1_000_000)` is a valid call, and stops its task for lack of memory.
-- Should `center`, `corner` and `outline` fail where a float can't hold the answer, as `cell_at` does? Today they return a float anyway. With cells of size 100 and an origin at x = 1.8e18, the center of `Cell(2, 0)` falls in `Cell(1, 0)`. An origin that isn't finite gives points that aren't.
-- Hexagons of one radius tile the grid in two ways, which mirror each other, and SPEC.md doesn't choose. The package has only the one in which the cluster east of the origin's is centered on `Cell(2 * radius + 1, -radius)`.
+None.
 
 ## Rules that must always hold
 1. Rotating or reflecting two cells never changes how far apart they are.
@@ -14,6 +11,9 @@
 5. A point rounds to the cell that it's in, or is refused. It never gets a far-off cell.
 6. A line joins its ends in the fewest steps with no gaps, and has the same cells from either end.
 7. A ring has every cell at its distance, once, and no others. A disc or a cluster has every cell within its radius, once, and no others.
+8. A region's outlines go along every edge of its border exactly once, and along no other edge.
+9. Each of a region's cells is in exactly one piece. I can walk between any two cells of a piece without leaving it, and no two pieces touch.
+10. If I draw a region's outlines on a plane and cover them, I get that region back, wherever floats are fine enough to tell its cells apart.
 
 ## Other rules
 - Where a line passes midway between two cells, it takes the one with the greater q, or if those are equal the greater r. So a rotated or reflected line may differ at such a tie.
@@ -24,3 +24,10 @@
 - Cells and vectors sort by q, and then by r.
 - A ring of radius 0 is its center, and a cluster of radius 0 is one cell.
 - In every layout the origin is at row 0 and column 0, and rows and columns may be negative.
+- Regions with the same cells are equal, also once saved and read back. A region is saved as the sorted list of its cells, and any list of cells reads as a region.
+- Pieces, and so outlines, are in the order of their least cells. Holes are in the order of the least cells that they enclose. An island in a hole is a piece of its own.
+- A loop has no corner twice. It starts at the least of the piece's cells that touch it, at the first of that cell's corners that's on the loop. Outer loops run clockwise, and holes counterclockwise.
+- A border lists its edges in the order of the region's cells, and clockwise from the east around each.
+- Shapes that tile an area, corner to corner, share out its cells with none twice and none missed. A center that's exactly on a side goes to the shape that has the points just short of it in r, or if the side runs along r, just short of it in q.
+- Covering fails as `cell_at` does for the shape's first point that has no cell, even if that point's loop is too short to enclose anything. A shape with no points covers nothing, on any plane.
+- A region's cost never depends on the empty space between its cells.
