@@ -17,5 +17,6 @@ part parts/lines
 part parts/clusters
 part parts/layouts
 part parts/planes
+part parts/regions
 part proofs/clusters
 part proofs/planes
