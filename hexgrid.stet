@@ -18,5 +18,6 @@ part parts/clusters
 part parts/layouts
 part parts/planes
 part parts/regions
+part parts/margins
 part proofs/clusters
 part proofs/planes
