@@ -19,5 +19,6 @@ part parts/layouts
 part parts/planes
 part parts/regions
 part parts/margins
+part parts/pieces
 part proofs/clusters
 part proofs/planes

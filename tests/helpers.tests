@@ -1,4 +1,5 @@
-import hexgrid { Cell, Diagonal, Direction, Mirror }
+import hexgrid { Cell, Diagonal, Direction, Mirror, origin }
+import random
 
 // The range in which README.md says that geometry never overflows.
 pub type Coordinate = Int where -(1 << 60) <= it <= 1 << 60
@@ -26,4 +27,23 @@ pub fn scatter(bits: u64) -> List<Cell> {
   }
 
   cells
+}
+
+// Cells of a disc, from a few to nearly all, so that there are many pieces or many holes.
+pub fn speckle(seed: u64) -> List<Cell> {
+  var rng = random.new(seed)
+  tenths = 2 + rng.below(8)
+  origin.disc(5).filter(_ => rng.below(10) < tenths)
+}
+
+// Joins groups that touch, a cell at a time. The groups, and the cells of each, are sorted.
+pub fn plain_pieces(cells: [Cell]) -> List<List<Cell>> {
+  var groups = List<List<Cell>>()
+  for cell in cells {
+    touched = groups.filter(group => group.any(other => cell.distance_to(other) == 1))
+    groups.retain(group => not touched.has(group))
+    groups.push((touched.flatten() + [cell]).sorted())
+  }
+
+  groups.sorted()
 }
