@@ -20,5 +20,6 @@ part parts/planes
 part parts/regions
 part parts/margins
 part parts/pieces
+part parts/outlines
 part proofs/clusters
 part proofs/planes
