@@ -7,6 +7,8 @@
 
 pub module
 
+import big { Integer }
+
 part parts/vectors
 part parts/cells
 part parts/symmetry
@@ -21,5 +23,7 @@ part parts/regions
 part parts/margins
 part parts/pieces
 part parts/outlines
+part parts/covering
+part parts/strokes
 part proofs/clusters
 part proofs/planes

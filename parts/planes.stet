@@ -1,4 +1,4 @@
-// Where the grid lies on a screen, a map or a plot. Only this file uses floats.
+// Where the grid lies on a screen, a map or a plot. Only this file computes in floats.
 part of hexgrid
 
 const root_3: F64 = F64(3).sqrt()

@@ -1,0 +1,160 @@
+import hexgrid { Cell, Orientation, Plane, Point, Region, Vector, origin }
+import random
+import ./helpers { patch, speckle }
+
+const screen: Plane = Plane(:pointy_top, 10.0)
+
+fn box(left: F64, top: F64, right: F64, bottom: F64) -> List<Point> {
+  [Point(left, top), Point(right, top), Point(right, bottom), Point(left, bottom)]
+}
+
+test "a square covers a disc, whichever way it runs and however it's closed" {
+  square = box(-20.0, -20.0, 20.0, 20.0)
+  points = each(square, square.reversed(), square + [square[0]])
+  expect screen.cover([points]) == Region(origin.disc(1))
+  expect screen.cover([points, box(-5.0, -5.0, 5.0, 5.0)]) == Region(origin.ring(1))
+  expect screen.cover([points, square]) == Region([])
+}
+
+expect screen.cover([box(1.0, 1.0, 4.0, 4.0)]) == Region([])
+expect screen.cover([]) == Region([])
+expect Plane(:flat_top, 1.0, Point(F64.nan(), 0.0)).cover([[]]) == Region([])
+
+test "a loop of under three points encloses nothing, even through centers" {
+  points = [screen.center(Cell(-3, 1)), screen.center(each(Cell(3, -1), Cell(-3, 4), Cell(2, 1)))]
+  expect screen.cover([points[..each(0..=2)].list()]) == Region([])
+}
+
+test "a center on a side goes to the shape that has the points just short of it" {
+  (left, right) = (box(-20.0, -20.0, 0.0, 20.0), box(0.0, -20.0, 20.0, 20.0))
+  expect screen.cover([left]).cells() == [Cell(-1, 0), Cell(-1, 1), Cell(0, -1), origin]
+  expect screen.cover([right]).cells() == [Cell(0, 1), Cell(1, -1), Cell(1, 0)]
+
+  // With flat tops, that side runs along r.
+  flat = Plane(:flat_top, 10.0)
+  expect flat.cover([left]).has(origin) and not flat.cover([right]).has(origin)
+}
+
+test "covering fails as rounding its first bad point does" {
+  (start, end) = (Point(0.0, 0.0), Point(0.0, 50.0))
+  (lost, far) = (Point(F64.nan(), 0.0), Point(1e300, 0.0))
+  expect screen.cover([[start, lost, end]]) fails :not_finite
+  expect screen.cover([[start, far, end]]) fails :too_far
+  expect screen.cover([[start, far, lost]]) fails :too_far
+  expect screen.cover([[lost], [start, far, end]]) fails :not_finite
+  expect Plane { ..screen, origin_at: lost }.cover([[start]]) fails :not_finite
+}
+
+// Ordinary, stretched and reversed planes, and those at both ends of an F64's range.
+fn each_plane() -> Plane {
+  (x_size, y_size, x, y) = each(
+    (10.0, 10.0, 0.0, 0.0),
+    (0.7, -1.3, 0.1, -0.3),
+    (-1e-200, -1e200, 3e-199, 1.0),
+    (-1e-310, 1e-310, 0.0, 0.0),
+    (1e306, 1e306, -1e308, 1e308),
+  )
+
+  Plane { orientation: each(Orientation.all), x_size, y_size, origin_at: Point(x, y) }
+}
+
+// Counts the sides that a ray from the point crosses, heading east.
+fn is_inside(point: Point, shape: [List<Point>]) -> Bool {
+  var crossings = 0
+  for points in shape {
+    for at, a in points {
+      b = points[(at + 1) % points.size]
+      if (a.y > point.y) == (b.y > point.y) { continue }
+      if point.x < a.x + (point.y - a.y) / (b.y - a.y) * (b.x - a.x) { crossings += 1 }
+    }
+  }
+
+  crossings % 2 == 1
+}
+
+test "any loops cover the centers that they enclose an odd number of times" (seed: u64) {
+  plane = each_plane()
+  var rng = random.new(seed)
+  shape = List.filled_by(1 + rng.below(3), _ => {
+    List.filled_by(rng.below(9), _ => Point(rng.float() - 0.5, rng.float() - 0.5) * 20.0)
+  })
+
+  placed = shape.map(points => points.map(point => {
+    plane.origin_at + Point(point.x * plane.x_size, point.y * plane.y_size)
+  }))
+
+  unit = Plane(plane.orientation, 1.0)
+  expect plane.cover(placed).cells()
+    == patch(origin, 10).filter(cell => is_inside(unit.center(cell), shape))
+}
+
+test "a center that's barely inside is covered, and one barely outside isn't" {
+  plane = Plane(each(Orientation.all), 0.7)
+  cell = each(origin, Cell(3, -2))
+  Point { x, y } = plane.center(cell)
+  expect plane.cover([box(x - 1e-14, y - 1e-14, x + 1e-14, y + 1e-14)]) == Region([cell])
+  expect plane.cover([box(x + 1e-14, y - 0.1, x + 0.1, y + 0.1)]) == Region([])
+}
+
+fn drawn(region: Region, plane: Plane) -> List<List<Point>> {
+  loops = region.outlines().flat_map(outline => outline.loops())
+  loops.map(corners => corners.map(corner => plane.corner(corner)))
+}
+
+test "covering a region's outlines gives it back" (seed: u64) {
+  (plane, region) = (each_plane(), Region(speckle(seed)))
+  expect plane.cover(drawn(region, plane)) == region
+}
+
+type Drawable = Int where -(1 << 45) + 6 <= it <= (1 << 45) - 6
+
+test "so does covering far ones" (seed: u64, q: Drawable, r: Drawable, orientation: Orientation) {
+  near = Region(speckle(seed))
+  (plane, region) = (Plane(orientation, 0.7), near.union(near.plus(Vector(q, r))))
+  expect plane.cover(drawn(region, plane)) == region
+}
+
+// Cuts a triangle in three at a point that's strictly inside, `depth` times over. All of the points
+// are centers or midway between two, so that sides run through centers and meet at them.
+fn split(corners: [Cell; 3], depth: Int, edit rng: random.Rng) -> List<[Cell; 3]> {
+  [a, b, c] = corners
+  inner = patch(origin, 16)
+    .filter(cell => turn(a, b, cell) > 0 and turn(b, c, cell) > 0 and turn(c, a, cell) > 0)
+
+  middle = rng.choice(inner) else return [corners]
+  if depth == 0 { return [corners] }
+  [[a, b, middle], [b, c, middle], [c, a, middle]].flat_map(
+    part => split(part, depth - 1, edit rng)
+  )
+}
+
+fn turn(a: Cell, b: Cell, c: Cell) -> Int { (b.q - a.q) * (c.r - a.r) - (b.r - a.r) * (c.q - a.q) }
+
+fn expect_shared_out(plane: Plane, whole: List<Point>, tiles: [List<Point>]) {
+  shares = tiles.flat_map(tile => plane.cover([tile]).cells().list())
+  expect shares.sorted() == plane.cover([whole]).cells()
+}
+
+test "triangles that tile an area share out its cells" (seed: u64, orientation: Orientation) {
+  plane = Plane(orientation, 0.7, Point(0.1, -0.3))
+  halves = Plane(orientation, 0.35, plane.origin_at)
+  whole = [Cell(-16, -16), Cell(16, -16), Cell(-16, 16)]
+  var rng = random.new(seed)
+  tiles = split(whole, 3, edit rng).map(tile => tile.map(cell => halves.center(cell)))
+  expect_shared_out(plane, whole.map(cell => halves.center(cell)), tiles)
+}
+
+// Each sliver is one float wide, so any rounding would put their sides out of order.
+test "slivers that fan out past a line of centers share them out" {
+  plane = Plane(each(Orientation.all), each(0.7, -10.0), Point(0.1, -0.3))
+  way = each(Vector(1, 0), Vector(0, 1), Vector(2, 1), Vector(-1, 3))
+  apex = plane.center(origin.minus(way.scaled(3)))
+  tip = plane.center(origin.plus(way.scaled(4)))
+  is_steep = (tip.y - apex.y).abs() > (tip.x - apex.x).abs()
+  across = if is_steep { Point(1.0, 0.0) } else { Point(0.0, 1.0) }
+  gap = (tip.x * across.x + tip.y * across.y).abs() * F64.epsilon()
+  tips =
+    [tip - across] + List.filled_by(33, at => tip + across * (F64(at - 16) * gap)) + [tip + across]
+  tiles = List.filled_by(tips.size - 1, at => [apex, tips[at], tips[at + 1]].list())
+  expect_shared_out(plane, [apex] + tips, tiles)
+}
