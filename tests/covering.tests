@@ -158,3 +158,36 @@ test "slivers that fan out past a line of centers share them out" {
   tiles = List.filled_by(tips.size - 1, at => [apex, tips[at], tips[at + 1]].list())
   expect_shared_out(plane, [apex] + tips, tiles)
 }
+
+test "long slivers that cross each other cover the few centers in them" (seed: u64) {
+  plane = Plane(each(Orientation.all), 1.0)
+  var rng = random.new(seed)
+  (start, end) = (Point(rng.float(), rng.float()), Point(rng.float(), rng.float() - 0.5) * 900.0)
+  points = List.filled_by(3 + rng.below(6), at => {
+    (if at % 2 == 0 { start } else { end }) + Point(rng.float(), rng.float()) * 0.03
+  })
+
+  near = Region(plane.cell_at(start).line_to(plane.cell_at(end))).grown(2)
+  expect plane.cover([points]).cells()
+    == near.cells().filter(cell => is_inside(plane.center(cell), [points]))
+}
+
+test "one loop can join two districts that are trillions of cells apart" {
+  far = each(Vector(1 << 44, 0), Vector(7_000_000_000_001, -3_000_000_000_000))
+  (here, there) = (Region(origin.disc(2)), Region(origin.disc(1)).plus(far))
+  (first, second) = (drawn(here, screen)[0], drawn(there, screen)[0])
+  expect screen.cover([first + [first[0]] + second + [second[0]]]) == here.union(there)
+}
+
+// It runs midway between two rows of centers.
+test "a sliver that's trillions of cells long may cover nothing" {
+  expect screen.cover([[Point(0.0, 7.5), Point(1e14, 7.5), Point(1e14, 7.504)]]) == Region([])
+}
+
+// It has the area of 1,000 cells. The count was worked out separately, in exact fractions.
+test "a sliver's cells are found however far apart they are" {
+  (start, end) = (Point(0.3, 0.4), Point(7.1e12, 1.234567e12))
+  (beside, between) = (Point(0.3, 0.4 + 7.32e-8), Point(0.3, 0.4 + 3e-8))
+  expect screen.cover([[start, end, beside]]).count() == 1_009
+  expect_shared_out(screen, [start, end, beside], [[start, end, between], [between, end, beside]])
+}
