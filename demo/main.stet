@@ -1,6 +1,6 @@
 // Prints a coverage map as SVG. Each of seven masts serves one cluster of cells, a drive crosses
 // them in a straight line, and a red edge shows each place where a call is handed to the next mast.
-import hexgrid { Cell, Cluster, Edge, Plane, Point, origin }
+import hexgrid { Cell, Cluster, Corner, Edge, Plane, Point, Region, origin }
 import markup
 
 const mast_range = 3
@@ -18,18 +18,6 @@ fn handovers(walk: [Cell]) -> List<Edge> {
   edges
 }
 
-// Two clusters find the same Edge on their common border, so the Set has it once.
-fn borders(clusters: [Cluster]) -> Set<Edge> {
-  var edges = Set<Edge>()
-  for cluster in clusters {
-    for cell in cluster.center().ring(cluster.radius) {
-      edges.extend(cell.edges().filter(edge => not edge.cells().all(side => cluster.has(side))))
-    }
-  }
-
-  edges
-}
-
 fn svg_points(points: [Point]) -> Text {
   points.map(point => "{point.x.to_fixed(1)},{point.y.to_fixed(1)}").join(" ")
 }
@@ -38,9 +26,14 @@ fn draw_cell(cell: Cell, color: Str) -> Html {
   "<polygon points='{svg_points(plane.outline(cell))}' fill='{color}' stroke='white'/>\n"
 }
 
-fn draw_edge(edge: Edge, color: Str, width: Int) -> Html {
+fn draw_border(corners: [Corner]) -> Html {
+  points = svg_points(corners.map(corner => plane.corner(corner)))
+  "<polygon points='{points}' fill='none' stroke='#233044' stroke-width='2'/>\n"
+}
+
+fn draw_handover(edge: Edge) -> Html {
   ends = edge.corners().map(corner => plane.corner(corner))
-  "<polyline points='{svg_points(ends)}' stroke='{color}' stroke-width='{width}'/>\n"
+  "<polyline points='{svg_points(ends)}' stroke='crimson' stroke-width='8'/>\n"
 }
 
 fn main() {
@@ -56,8 +49,11 @@ fn main() {
   }
 
   for cell in drive { shapes.push(draw_cell(cell, "#23304499")) }
-  for edge in borders(clusters) { shapes.push(draw_edge(edge, "#233044", 2)) }
-  for edge in handovers(drive) { shapes.push(draw_edge(edge, "crimson", 8)) }
+  for cluster in clusters {
+    for outline in Region(cluster.cells()).outlines() { shapes.push(draw_border(outline.outer)) }
+  }
+
+  for edge in handovers(drive) { shapes.push(draw_handover(edge)) }
 
   picture: Html = """
     <svg xmlns='http://www.w3.org/2000/svg' viewBox='0 0 800 700' stroke-linecap='round'>
