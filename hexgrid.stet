@@ -27,3 +27,4 @@ part parts/covering
 part parts/strokes
 part proofs/clusters
 part proofs/planes
+part proofs/margins

@@ -10,21 +10,70 @@ data Run { q: Int, first: Int, last: Int } where first <= last
 
 // Every cell that's within `radius` of one of this region's.
 pub fn Region.grown(self, radius: Radius) -> Region {
-  runs = joined(@members.map(cell => Run { q: cell.q, first: cell.r - radius, last: cell.r }))
-  region_of(swept(swept(runs, :south_west, radius), :east, radius))
+  claim every cell: Cell {
+    result.has(cell) == any member in @cells() { steps_between(member, cell) <= radius }
+  }
+
+  tall = @members.map(cell => Run { q: cell.q, first: cell.r - radius, last: cell.r })
+  lines = joined(tall)
+  rhombuses = swept(lines, :south_west, radius)
+  discs = swept(rhombuses, :east, radius)
+  prove every cell: Cell {
+    is_in_runs(cell.site(), discs)
+      == any member in @members { steps_between(member, cell) <= radius }
+  } by {
+    three_sweeps_make_discs(cell, @members, tall, lines, rhombuses, discs, radius)
+  }
+
+  region_of(discs)
 }
 
 // The cells whose whole disc of this radius is in the region.
 pub fn Region.shrunk(self, radius: Radius) -> Region {
-  @trimmed(:north_west, radius).trimmed(:south_west, radius).trimmed(:east, radius)
+  claim every cell: Cell { result.has(cell) == has_disc(@cells(), cell.site(), radius) }
+
+  lines = @trimmed(:north_west, radius)
+  rhombuses = lines.trimmed(:south_west, radius)
+  discs = rhombuses.trimmed(:east, radius)
+  prove every cell: Cell {
+    is_among(cell.site(), discs.members) == has_disc(@members, cell.site(), radius)
+  } by {
+    three_trims_test_discs(
+      cell.site(),
+      @members,
+      lines.members,
+      rhombuses.members,
+      discs.members,
+      radius,
+    )
+  }
+
+  discs
 }
 
 // The cells that are from 0 to `length` steps this way from one in the runs.
 fn swept(start: [Run], way: Direction, length: Radius) -> List<Run> {
+  claim is_swept(start, result, way, length)
+
   var runs = copy start, reach = 0
+  prove every site: Site { is_in_runs(site, start) == is_reached(site, start, way, 0) } by {
+    no_steps(site, way)
+  }
+
   while reach < length {
+    invariant 0 <= reach <= length and is_swept(start, runs, way, reach)
+
     stride = min(reach + 1, length - reach)
-    runs = joined(runs + runs.map(run => run.plus(way.vector().scaled(stride))))
+    spec before = runs
+    runs = joined(runs + moved(runs, way, stride))
+    prove every site: Site {
+      is_in_runs(site, runs) == is_reached(site, start, way, reach + stride)
+    } by {
+      reaches_add_up(site, start, way, reach, stride)
+      prove is_in_runs(site, runs)
+        == (is_in_runs(site, before) or is_in_runs(site.after(-stride, way), before))
+    }
+
     reach += stride
   }
 
@@ -33,24 +82,59 @@ fn swept(start: [Run], way: Direction, length: Radius) -> List<Run> {
 
 // The cells from which `length` steps this way all stay in the region.
 fn Region.trimmed(self, way: Direction, length: Radius) -> Region {
+  claim is_trimmed(@members, result.members, way, length)
+
   var region = self, reach = 0
+  prove every site: Site { is_among(site, @members) == has_walk(@members, site, way, 0) } by {
+    no_steps(site, way)
+  }
+
   while reach < length {
+    invariant 0 <= reach <= length and is_trimmed(@members, region.members, way, reach)
+
     stride = min(reach + 1, length - reach)
-    region = region.intersection(region.minus(way.vector().scaled(stride)))
+    spec before = region
+    behind = region.minus(way.vector().scaled(stride))
+    region = region.intersection(behind)
+    prove every site: Site {
+      is_among(site, behind.members) == is_among(site.after(stride, way), before.members)
+    }
+
+    prove every site: Site {
+      is_among(site, region.members)
+        == (is_among(site, before.members) and is_among(site, behind.members))
+    }
+
+    prove every site: Site {
+      is_among(site, region.members) == has_walk(@members, site, way, reach + stride)
+    } by {
+      walks_add_up(@members, site, way, reach, stride)
+    }
+
     reach += stride
   }
 
   region
 }
 
-fn Run.plus(self, vector: Vector) -> Run {
-  Run { q: @q + vector.q, first: @first + vector.r, last: @last + vector.r }
+fn moved(runs: [Run], way: Direction, stride: Int) -> List<Run> {
+  claim every site: Site {
+    is_in_runs(site, result) == is_in_runs(site.after(-stride, way), runs)
+  }
+
+  Vector { q, r } = way.vector().scaled(stride)
+  runs.map(run => Run { q: run.q + q, first: run.first + r, last: run.last + r })
 }
 
 // The same cells, with the runs that overlap made into one.
 fn joined(runs: [Run]) -> List<Run> {
+  claim every site: Site { is_in_runs(site, result) == is_in_runs(site, runs) }
+
   var done = List<Run>()
-  for run in runs.sorted_by(run => (run.q, run.first)) {
+  sorted = runs.sorted_by(run => (run.q, run.first))
+  for at, run in sorted {
+    invariant every site: Site { is_in_runs(site, done) == is_in_runs(site, sorted[..at]) }
+
     if done.last() is some(open) and open.q == run.q and open.first <= run.first <= open.last {
       done[done.size - 1] = Run { ..open, last: max(open.last, run.last) }
     } else {
@@ -62,10 +146,34 @@ fn joined(runs: [Run]) -> List<Run> {
 }
 
 fn region_of(runs: [Run]) -> Region {
+  claim every cell: Cell { result.has(cell) == is_in_runs(cell.site(), runs) }
+
   var cells = List<Cell>()
-  for run in runs {
-    for r in run.first..=run.last { cells.push(Cell(run.q, r)) }
+  for at, run in runs {
+    invariant every cell: Cell { cells.has(cell) == is_in_runs(cell.site(), runs[..at]) }
+
+    cells.append(run.cells())
   }
 
   Region(cells)
+}
+
+fn Run.cells(self) -> List<Cell> {
+  claim every cell: Cell {
+    result.has(cell) == (cell.q == @q and @first <= cell.r <= @last)
+  }
+
+  cells = List.filled_by(@last - @first + 1, at => Cell(@q, @first + at))
+  prove every cell: Cell {
+    if cell.q == @q and @first <= cell.r <= @last { cells[cell.r - @first] == cell }
+  }
+
+  cells
+}
+
+// Whether the cells include all that are within `radius` of the center.
+pub spec fn has_disc(cells: [Cell], center: Site, radius: Int) -> Bool {
+  every site: Site {
+    if steps(site.q - center.q, site.r - center.r) <= radius { is_among(site, cells) }
+  }
 }

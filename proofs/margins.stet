@@ -1,0 +1,206 @@
+// Why three straight walks make a disc, and why their strides can double.
+part of hexgrid
+
+spec fn Site.after(self, count: Int, way: Direction) -> Site {
+  match way {
+    :east => Site { q: @q + count, r: @r }
+    :south_east => Site { q: @q, r: @r + count }
+    :south_west => Site { q: @q - count, r: @r + count }
+    :west => Site { q: @q - count, r: @r }
+    :north_west => Site { q: @q, r: @r - count }
+    :north_east => Site { q: @q + count, r: @r - count }
+  }
+}
+
+spec fn is_in_runs(site: Site, runs: [Run]) -> Bool {
+  any run in runs { run.q == site.q and run.first <= site.r <= run.last }
+}
+
+spec fn is_reached(site: Site, runs: [Run], way: Direction, length: Int) -> Bool {
+  any count in 0..length + 1 { is_in_runs(site.after(-count, way), runs) }
+}
+
+spec fn is_swept(start: [Run], runs: [Run], way: Direction, length: Int) -> Bool {
+  every site: Site {
+    is_in_runs(site, runs) == is_reached(site, start, way, length)
+  }
+}
+
+spec fn has_walk(cells: [Cell], site: Site, way: Direction, length: Int) -> Bool {
+  every count in 0..length + 1 { is_among(site.after(count, way), cells) }
+}
+
+spec fn is_trimmed(start: [Cell], cells: [Cell], way: Direction, length: Int) -> Bool {
+  every site: Site { is_among(site, cells) == has_walk(start, site, way, length) }
+}
+
+proof fn no_steps(site: Site, way: Direction) { claim site.after(0, way) == site }
+
+proof fn reached_in(count: Int, site: Site, runs: [Run], way: Direction, length: Int) {
+  claim if 0 <= count <= length and is_in_runs(site.after(-count, way), runs) {
+    is_reached(site, runs, way, length)
+  }
+}
+
+proof fn walked_in(count: Int, cells: [Cell], site: Site, way: Direction, length: Int) {
+  claim if 0 <= count <= length and has_walk(cells, site, way, length) {
+    is_among(site.after(count, way), cells)
+  }
+}
+
+proof fn reaches_add_up(site: Site, runs: [Run], way: Direction, reach: Int, stride: Int) {
+  require reach >= 0 and 0 <= stride <= reach + 1
+
+  spec back = site.after(-stride, way)
+
+  claim is_reached(site, runs, way, reach + stride)
+    == (is_reached(site, runs, way, reach) or is_reached(back, runs, way, reach))
+
+  prove every count in 0..reach + stride + 1 {
+    if is_in_runs(site.after(-count, way), runs) {
+      is_reached(site, runs, way, reach) or is_reached(back, runs, way, reach)
+    }
+  } by {
+    reached_in(count - stride, back, runs, way, reach)
+    reached_in(count, site, runs, way, reach)
+  }
+
+  prove every count in 0..reach + 1 {
+    if is_in_runs(back.after(-count, way), runs) { is_reached(site, runs, way, reach + stride) }
+  } by {
+    reached_in(count + stride, site, runs, way, reach + stride)
+  }
+}
+
+proof fn walks_add_up(cells: [Cell], site: Site, way: Direction, reach: Int, stride: Int) {
+  require reach >= 0 and 0 <= stride <= reach + 1
+
+  spec ahead = site.after(stride, way)
+
+  claim has_walk(cells, site, way, reach + stride)
+    == (has_walk(cells, site, way, reach) and has_walk(cells, ahead, way, reach))
+
+  prove every count in 0..reach + stride + 1 {
+    if has_walk(cells, site, way, reach) and has_walk(cells, ahead, way, reach) {
+      is_among(site.after(count, way), cells)
+    }
+  } by {
+    walked_in(count - stride, cells, ahead, way, reach)
+    walked_in(count, cells, site, way, reach)
+  }
+
+  prove every count in 0..reach + 1 {
+    if has_walk(cells, site, way, reach + stride) { is_among(ahead.after(count, way), cells) }
+  } by {
+    walked_in(count + stride, cells, site, way, reach + stride)
+  }
+}
+
+// How far to go southwest to make this displacement. The walks east and northwest make up the rest.
+spec fn south_west_part(q: Int, r: Int) -> Int { max(0, max(-q, r)) }
+
+proof fn three_sweeps_make_discs(
+  cell: Cell,
+  cells: [Cell],
+  tall: [Run],
+  lines: [Run],
+  rhombuses: [Run],
+  discs: [Run],
+  radius: Int,
+) {
+  require radius >= 0 and tall.size == cells.size
+  require every i in 0..cells.size {
+    tall[i].q == cells[i].q and tall[i].first == cells[i].r - radius and tall[i].last == cells[i].r
+  }
+
+  require every site: Site { is_in_runs(site, lines) == is_in_runs(site, tall) }
+  require is_swept(lines, rhombuses, :south_west, radius)
+    and is_swept(rhombuses, discs, :east, radius)
+
+  claim is_in_runs(cell.site(), discs)
+    == any member in cells { steps_between(member, cell) <= radius }
+
+  prove every i in 0..cells.size {
+    if steps_between(cells[i], cell) <= radius { is_in_runs(cell.site(), discs) }
+  } by {
+    south_west = south_west_part(cell.q - cells[i].q, cell.r - cells[i].r)
+    east = cell.q - cells[i].q + south_west
+    turn = cell.site().after(-east, :east)
+    prove tall[i].q == cells[i].q
+    prove is_in_runs(turn.after(-south_west, :south_west), tall)
+    reached_in(south_west, turn, lines, :south_west, radius)
+    prove is_in_runs(turn, rhombuses)
+    reached_in(east, cell.site(), rhombuses, :east, radius)
+  }
+
+  prove every east in 0..radius + 1 {
+    if is_in_runs(cell.site().after(-east, :east), rhombuses) {
+      any member in cells { steps_between(member, cell) <= radius }
+    }
+  } by {
+    turn = cell.site().after(-east, :east)
+    prove is_reached(turn, lines, :south_west, radius)
+    prove every south_west in 0..radius + 1 {
+      if is_in_runs(turn.after(-south_west, :south_west), lines) {
+        any member in cells { steps_between(member, cell) <= radius }
+      }
+    } by {
+      start = turn.after(-south_west, :south_west)
+      prove is_in_runs(start, tall)
+      prove every i in 0..tall.size {
+        if tall[i].q == start.q and tall[i].first <= start.r <= tall[i].last {
+          steps_between(cells[i], cell) <= radius
+        }
+      }
+    }
+  }
+}
+
+proof fn three_trims_test_discs(
+  center: Site,
+  cells: [Cell],
+  lines: [Cell],
+  rhombuses: [Cell],
+  discs: [Cell],
+  radius: Int,
+) {
+  require radius >= 0 and is_trimmed(cells, lines, :north_west, radius)
+  require is_trimmed(lines, rhombuses, :south_west, radius)
+    and is_trimmed(rhombuses, discs, :east, radius)
+
+  claim is_among(center, discs) == has_disc(cells, center, radius)
+
+  if is_among(center, discs) {
+    prove every site: Site {
+      if steps(site.q - center.q, site.r - center.r) <= radius { is_among(site, cells) }
+    } by {
+      south_west = south_west_part(site.q - center.q, site.r - center.r)
+      east = site.q - center.q + south_west
+      turn = center.after(east, :east)
+      walked_in(east, rhombuses, center, :east, radius)
+      walked_in(south_west, lines, turn, :south_west, radius)
+      walked_in(
+        south_west - site.r + center.r,
+        cells,
+        turn.after(south_west, :south_west),
+        :north_west,
+        radius,
+      )
+    }
+  }
+
+  if has_disc(cells, center, radius) {
+    prove every east in 0..radius + 1 { is_among(center.after(east, :east), rhombuses) } by {
+      turn = center.after(east, :east)
+      prove every south_west in 0..radius + 1 {
+        is_among(turn.after(south_west, :south_west), lines)
+      } by {
+        prove has_walk(cells, turn.after(south_west, :south_west), :north_west, radius)
+      }
+
+      prove has_walk(lines, turn, :south_west, radius)
+    }
+
+    prove has_walk(rhombuses, center, :east, radius)
+  }
+}
