@@ -28,3 +28,4 @@ part parts/strokes
 part proofs/clusters
 part proofs/planes
 part proofs/margins
+part proofs/pieces
