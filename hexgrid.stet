@@ -29,3 +29,4 @@ part proofs/clusters
 part proofs/planes
 part proofs/margins
 part proofs/pieces
+part proofs/outlines
