@@ -1,7 +1,8 @@
 // Laws that compare several calls. This file is only here for its proofs, and can't be imported.
 import ./hexgrid {
-  Cell, Cluster, Corner, Diagonal, Direction, Edge, Layout, Mirror, Plane, Point, Radius, RowColumn,
-  Vector, cells_inside, corner_position, edge_position, is_rounded, origin, steps, steps_between,
+  Cell, Cluster, Corner, Diagonal, Direction, Edge, Layout, Mirror, Plane, Point, Radius, Region,
+  RowColumn, Vector, cells_inside, corner_position, edge_position, is_rounded, origin, steps,
+  steps_between,
 }
 
 // A claim's own arithmetic is exact, so these rule out wrapping and clamping.
@@ -189,6 +190,14 @@ pub proof fn just_one_cluster_has_a_cell(cell: Cell, radius: Radius, position: C
   claim Cluster(position, radius).has(cell) == (position == home.position)
 }
 
+pub proof fn regions_with_the_same_cells_are_equal(a: Region, b: Region) {
+  require every cell: Cell { a.has(cell) == b.has(cell) }
+
+  claim a == b
+
+  same_members_sorted(a.cells(), b.cells(), (first, second) => first < second)
+}
+
 // The laws above are about calls that return. The functions below show that such calls do, for
 // cells whose coordinates are in this range.
 spec fn is_in_safe_range(cell: Cell) -> Bool {
@@ -309,6 +318,7 @@ pub fn places_never_overflow(cell: Cell, radius: Radius, index: Int) {
 // own `claim never panics` wouldn't stop a `require` from being added to it.
 pub fn lookups_take_any_input(
   cluster: Cluster,
+  region: Region,
   cell: Cell,
   other: Cell,
   vector: Vector,
@@ -318,6 +328,7 @@ pub fn lookups_take_any_input(
   claim never panics
 
   _ = cluster.has(cell)
+  _ = region.has(cell)
   _ = cell.edge_with(other)
   _ = vector.direction()
   _ = plane.cell_at(point) catch _ {}

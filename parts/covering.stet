@@ -8,8 +8,22 @@ part of hexgrid
 // its last point to its first. Shapes that tile an area share out its cells, with none twice and
 // none missed. It fails as `cell_at` does, for the first point that has no cell.
 pub fn Plane.cover(self, shape: [List<Point>]) -> Region fails PointError {
+  spec all = shape.flatten()
+  spec refusal = if all.first_where(point => @refusal(point) is not none) is some(bad) {
+    @refusal(bad)
+  } else {
+    none
+  }
+
+  claim (fails :not_finite) == (refusal == :not_finite)
+  claim (fails :too_far) == (refusal == :too_far)
+
   points = shape.flatten()
-  for point in points { _ = @cell_at(point) }
+  for at, point in points {
+    invariant every i in 0..at { @refusal(points[i]) is none }
+
+    _ = @cell_at(point)
+  }
 
   // With no points, the origin hasn't been checked, and may not be finite.
   if points.is_empty() { return Region([]) }
@@ -158,4 +172,10 @@ fn divided(dividend: Integer, divisor: Integer) -> big.Division {
 
 fn narrowed(number: Integer) -> i128 {
   number.to_i128() else panic("`cell_at` keeps points within about 2^45 cells")
+}
+
+// Why a point has no cell, for claims.
+internal spec fn Plane.refusal(self, point: Point) -> PointError? {
+  _ = @cell_at(point) catch e { return e }
+  none
 }

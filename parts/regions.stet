@@ -9,6 +9,8 @@ pub Region is Equal
 
 // It's saved as the list of its cells.
 pub Region is StandIn {
+  is_lossless = true
+
   fn stand_in(self) -> List<Cell> { copy @members }
   fn from_stand_in(take cells: List<Cell>) -> Region? { Region(cells) }
 }
