@@ -56,22 +56,13 @@ fn swept(start: [Run], way: Direction, length: Radius) -> List<Run> {
   claim is_swept(start, result, way, length)
 
   var runs = copy start, reach = 0
-  prove every site: Site { is_in_runs(site, start) == is_reached(site, start, way, 0) } by {
-    no_steps(site, way)
-  }
-
   while reach < length {
-    invariant 0 <= reach <= length and is_swept(start, runs, way, reach)
-
     stride = min(reach + 1, length - reach)
-    spec before = runs
     runs = joined(runs + moved(runs, way, stride))
     prove every site: Site {
       is_in_runs(site, runs) == is_reached(site, start, way, reach + stride)
     } by {
       reaches_add_up(site, start, way, reach, stride)
-      prove is_in_runs(site, runs)
-        == (is_in_runs(site, before) or is_in_runs(site.after(-stride, way), before))
     }
 
     reach += stride
@@ -163,12 +154,7 @@ fn Run.cells(self) -> List<Cell> {
     result.has(cell) == (cell.q == @q and @first <= cell.r <= @last)
   }
 
-  cells = List.filled_by(@last - @first + 1, at => Cell(@q, @first + at))
-  prove every cell: Cell {
-    if cell.q == @q and @first <= cell.r <= @last { cells[cell.r - @first] == cell }
-  }
-
-  cells
+  List.filled_by(@last - @first + 1, at => Cell(@q, @first + at))
 }
 
 // Whether the cells include all that are within `radius` of the center.

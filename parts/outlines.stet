@@ -47,7 +47,6 @@ fn Region.add_bare_sides(self, cell: Cell, edit edges: List<Edge>) {
   claim (old edges).is_prefix_of(edges) and names_bare_sides(edges, [cell], @members)
 
   for at, side in Direction.all {
-    invariant (old edges).is_prefix_of(edges)
     invariant every edge: Edge {
       edges.count_of(edge)
         == (old edges).count_of(edge)
@@ -88,31 +87,19 @@ pub fn Region.outlines(self) -> List<Outline> {
         == if is_border(@members, edge) { 1 } else { 0 }
     }
 
-    invariant every outline in outlines {
-      is_loop_around(@members, outline.outer)
-        and every hole in outline.holes { is_loop_around(@members, hole) }
-    }
-
     invariant every i in 0..index { is_clear_of(onward, pieces[i].members) }
 
     // The first cell to touch a hole is just west of the least that it encloses, so the holes are
     // found in order. But the first of them may be found before the outer loop.
-    spec before = onward
     loops = loops_touching(piece.members, edit onward)
-    prove every corners in loops { is_loop_around(@members, corners) } by {
-      following_goes_around(@members, before, corners)
-    }
-
+    prove every corners in loops { is_loop_around(@members, corners) }
     outlines.push(outline_of(loops, piece.members[0].corner(:south)))
   }
 
   prove every cell in @members {
     any piece in pieces { piece.members.has(cell) }
-  } by {
-    prove pieces.count(piece => piece.cells().has(cell)) == 1
   }
 
-  prove is_clear_of(onward, @members)
   proof no_step_is_left(@members, onward)
   outlines
 }
@@ -208,13 +195,6 @@ fn loop_from(start: Corner, edit onward: Map<Corner, Corner>) -> List<Corner> {
     }
 
     invariant (corners + [corner])[0] == start and (old onward).has(corner)
-    invariant every i in 0..corners.size {
-      (old onward).get(corners[i]) == (corners + [corner])[i + 1]
-    }
-
-    invariant every i in 0..corners.size {
-      every j in 0..i { corners[j] != corners[i] }
-    }
 
     invariant every edge: Edge {
       corners.count(from => is_step_along(from, (old onward).get(from) else from, edge))

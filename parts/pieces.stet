@@ -26,17 +26,9 @@ pub fn Region.pieces(self) -> List<Region> {
       if unseen.has(cell) { @members[at..].has(cell) }
     }
 
-    invariant every piece in pieces { piece.members.size > 0 and is_connected(piece.members) }
     invariant every piece in pieces { is_apart_from(piece.members, unseen) }
     invariant every piece in pieces {
       every i in at..@members.size { piece.members[0] < @members[i] }
-    }
-
-    invariant every i in 0..pieces.size {
-      every j in 0..i {
-        are_apart(pieces[j].members, pieces[i].members)
-          and pieces[j].members[0] < pieces[i].members[0]
-      }
     }
 
     if not unseen.has(start) { continue }
@@ -45,7 +37,6 @@ pub fn Region.pieces(self) -> List<Region> {
     piece = Region(found)
     proof spreading_connects(in_order, piece.members)
     prove piece.members.has(start)
-    prove every cell in piece.members { start <= cell }
     prove piece.members[0] == start
     prove is_apart_from(piece.members, unseen)
     prove every other in pieces { are_apart(other.members, piece.members) }

@@ -62,7 +62,6 @@ proof fn reaches_add_up(site: Site, runs: [Run], way: Direction, reach: Int, str
     }
   } by {
     reached_in(count - stride, back, runs, way, reach)
-    reached_in(count, site, runs, way, reach)
   }
 
   prove every count in 0..reach + 1 {
@@ -84,9 +83,6 @@ proof fn walks_add_up(cells: [Cell], site: Site, way: Direction, reach: Int, str
     if has_walk(cells, site, way, reach) and has_walk(cells, ahead, way, reach) {
       is_among(site.after(count, way), cells)
     }
-  } by {
-    walked_in(count - stride, cells, ahead, way, reach)
-    walked_in(count, cells, site, way, reach)
   }
 
   prove every count in 0..reach + 1 {
@@ -126,33 +122,7 @@ proof fn three_sweeps_make_discs(
     south_west = south_west_part(cell.q - cells[i].q, cell.r - cells[i].r)
     east = cell.q - cells[i].q + south_west
     turn = cell.site().after(-east, :east)
-    prove tall[i].q == cells[i].q
     prove is_in_runs(turn.after(-south_west, :south_west), tall)
-    reached_in(south_west, turn, lines, :south_west, radius)
-    prove is_in_runs(turn, rhombuses)
-    reached_in(east, cell.site(), rhombuses, :east, radius)
-  }
-
-  prove every east in 0..radius + 1 {
-    if is_in_runs(cell.site().after(-east, :east), rhombuses) {
-      any member in cells { steps_between(member, cell) <= radius }
-    }
-  } by {
-    turn = cell.site().after(-east, :east)
-    prove is_reached(turn, lines, :south_west, radius)
-    prove every south_west in 0..radius + 1 {
-      if is_in_runs(turn.after(-south_west, :south_west), lines) {
-        any member in cells { steps_between(member, cell) <= radius }
-      }
-    } by {
-      start = turn.after(-south_west, :south_west)
-      prove is_in_runs(start, tall)
-      prove every i in 0..tall.size {
-        if tall[i].q == start.q and tall[i].first <= start.r <= tall[i].last {
-          steps_between(cells[i], cell) <= radius
-        }
-      }
-    }
   }
 }
 
@@ -177,8 +147,6 @@ proof fn three_trims_test_discs(
       south_west = south_west_part(site.q - center.q, site.r - center.r)
       east = site.q - center.q + south_west
       turn = center.after(east, :east)
-      walked_in(east, rhombuses, center, :east, radius)
-      walked_in(south_west, lines, turn, :south_west, radius)
       walked_in(
         south_west - site.r + center.r,
         cells,
@@ -187,20 +155,5 @@ proof fn three_trims_test_discs(
         radius,
       )
     }
-  }
-
-  if has_disc(cells, center, radius) {
-    prove every east in 0..radius + 1 { is_among(center.after(east, :east), rhombuses) } by {
-      turn = center.after(east, :east)
-      prove every south_west in 0..radius + 1 {
-        is_among(turn.after(south_west, :south_west), lines)
-      } by {
-        prove has_walk(cells, turn.after(south_west, :south_west), :north_west, radius)
-      }
-
-      prove has_walk(lines, turn, :south_west, radius)
-    }
-
-    prove has_walk(rhombuses, center, :east, radius)
   }
 }

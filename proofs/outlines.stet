@@ -44,18 +44,6 @@ proof fn one_more_cell(cells: [Cell], at: Int, edge: Edge) {
 
   claim (is_border(cells, edge) and is_beside(edge, cells[..at + 1])) == (was_listed or is_added)
   claim not (was_listed and is_added)
-
-  one_more_center(cells, at, edge.cell.spot())
-  one_more_center(cells, at, edge.cell.spot().across(edge.spot()))
-}
-
-proof fn one_more_center(cells: [Cell], at: Int, spot: Spot) {
-  require is_ascending(cells) and 0 <= at < cells.size
-
-  claim has_center(cells[..at + 1], spot)
-    == (has_center(cells[..at], spot) or cells[at].spot() == spot)
-  claim if has_center(cells[..at + 1], spot) { has_center(cells, spot) }
-  claim not (has_center(cells[..at], spot) and cells[at].spot() == spot)
 }
 
 // The steps along it.
@@ -123,12 +111,9 @@ proof fn border_is_cyclic(cells: [Cell], edges: [Edge], onward: Map<Corner, Corn
     // The border goes on around the cell that's straight ahead, or else the one on its right.
     (right, ahead) = (to.spot().turned(from.spot()), from.spot().across(to.spot()))
     center = if has_center(cells, ahead) { ahead } else { right }
-    prove has_center(cells, center)
     prove every cell in cells {
       if cell.spot() == center { onward.has(to) }
     } by {
-      prove to.spot().gap(cell.spot()) == side_length
-      prove not has_center(cells, to.spot().turned(to.spot().turned(cell.spot())))
       goes_on_around(cells, edges, onward, cell, to)
     }
   }
@@ -167,16 +152,12 @@ proof fn goes_on_around(
 
   side = Direction.all[after(tip_index(cell, corner), 6)]
   prove edge_position(cell, side).is_midway(corner.spot(), corner.spot().turned(cell.spot()))
-  prove is_bare(cells, cell, side)
-  center_is_the_cell(cells, cell)
   prove every edge in edges {
     if edge.spot() == edge_position(cell, side) { onward.has(corner) }
   } by {
-    prove steps_along(onward, edge) > 0
     prove every step in onward.entry_list() {
       if is_step_along(step.key, step.value, edge) { step.key == corner }
     } by {
-      prove onward.get(step.key) == step.value
       starts_at(cells, cell, corner, step.key, step.value, edge)
     }
   }
@@ -255,7 +236,6 @@ proof fn path_closes(
     prove all.get(corners[at - 1]) == all.get(corners[corners.size - 1])
   }
 
-  prove corners[0] == end
   prove every from: Corner {
     if rest.get(from) is some(to) { not corners.has(to) }
   } by {
@@ -272,17 +252,12 @@ proof fn steps_count_by_corner(corners: [Corner], onward: Map<Corner, Corner>, e
     == corners.count(from => is_step_along(from, onward.get(from) else from, edge))
 }
 
-proof fn following_goes_around(cells: [Cell], onward: Map<Corner, Corner>, corners: [Corner]) {
-  require are_steps_around(cells, onward) and follows(corners, onward)
-
-  claim is_loop_around(cells, corners)
-}
-
 proof fn no_step_is_left(cells: [Cell], onward: Map<Corner, Corner>) {
   require are_steps_around(cells, onward) and is_clear_of(onward, cells)
 
   claim onward.size == 0
 
+  // A step that was left would start at a corner of the cell on its right.
   if onward.size > 0 {
     step = onward.entry_list()[0]
     prove onward.get(step.key) == step.value

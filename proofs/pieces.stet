@@ -22,12 +22,6 @@ proof fn spreads_further(cells: [Cell], at: Int, next: Cell) {
   require is_spreading(cells) and 0 <= at < cells.size and steps_between(cells[at], next) == 1
 
   claim is_spreading(cells + [next])
-
-  prove (cells + [next])[at] == cells[at]
-  prove touches_earlier(cells + [next], cells.size)
-  prove every i in 1..cells.size { touches_earlier(cells + [next], i) } by {
-    prove touches_earlier(cells, i)
-  }
 }
 
 spec fn earlier_neighbor(cells: [Cell], i: Int) -> Int {
