@@ -30,4 +30,5 @@ None.
 - A border lists its edges in the order of the region's cells, and clockwise from the east around each.
 - Shapes that tile an area, corner to corner, share out its cells with none twice and none missed. A center that's exactly on a side goes to the shape that has the points just short of it in r, or if the side runs along r, just short of it in q.
 - Covering fails as `cell_at` does for the shape's first point that has no cell, even if that point's loop is too short to enclose anything. A shape with no points covers nothing, on any plane.
-- A region's cost never depends on the empty space between its cells.
+- Floats count as too coarse for rule 10 wherever `cell_at` refuses a corner, as it does for the outer corners of a cell at ±2^45. Covering fails there.
+- A region's cost never depends on the empty space between its cells. Covering a sliver costs only logarithms of its length.

@@ -1,5 +1,5 @@
 # hexgrid
-Exact cells, edges and corners of a hexagonal grid, for board games, coverage maps and density plots. It's a Stet package, and needs no permissions. Add it with `stet add PATH/TO/THIS/FOLDER local/hexgrid`.
+Exact cells, edges, corners and regions of a hexagonal grid, for board games, coverage maps and density plots. It's a Stet package, and needs no permissions. Add it with `stet add PATH/TO/THIS/FOLDER local/hexgrid`.
 
 ```stet
 import local/hexgrid { Cell, Cluster, Layout, Plane, Point, RowColumn, Vector, origin }
@@ -49,17 +49,66 @@ A `Direction` names a side, and a `Diagonal` names a corner (`:north`, `:north_e
 | Rings | `Cell.ring`, `Cell.disc` and `cell_count`. `Vector.spiral_index` and `Vector.from_spiral_index` number a disc's cells or a cluster's places from 0. |
 | Lines | `Cell.line_to`, or `Cell.toward` for one of its cells |
 | Clusters | `Cell.divide`. `Cluster`: `cell`, `center`, `cells`, `has`. Its `position` is a cell of a coarser grid, which has neighbors and can be divided again. |
+| Regions | `Region`: `count`, `has`, `cells`, `union`, `intersection`, `difference`, `plus`, `minus`, `rotated`, `reflected`, `grown`, `shrunk`, `pieces`, `border`, `outlines`. `Outline`: `outer`, `holes`, `loops`. `Plane.cover` makes a region from a shape. |
 | Rows and columns | `Layout` (`odd_rows`, `even_rows`, `odd_columns` or `even_columns`): `row_column`, `cell`, `rectangle` |
 | Points | `Plane` (`:pointy_top` or `:flat_top`): `cell_at`, `center`, `corner`, `outline`. For a plot, set `x_size` and `y_size` separately. A negative `y_size` makes y grow upward. |
 
-Cells, vectors, edges, corners and clusters are plain data, which you can compare with `==`, use as keys and save inside your own records. Cells and vectors also sort.
+Cells, vectors, edges, corners, clusters and regions are plain data, which you can compare with `==`, use as keys and save inside your own records. Cells and vectors also sort.
+
+Hexagons of one radius tile the grid in two ways, which mirror each other. Clusters use the one in which the cluster east of the origin's is centered on `Cell(2 * radius + 1, -radius)`.
+
+## Regions
+A region is a finite set of cells, made from any list or by covering a shape.
+
+```stet
+import local/hexgrid { Cell, Plane, Point, Region, origin }
+
+test "from a shape to its outlines" {
+  // A square park with a pond in it. Each loop of points closes by itself.
+  map = Plane(:pointy_top, size: 10.0)
+  fence = [Point(-20.0, -20.0), Point(20.0, -20.0), Point(20.0, 20.0), Point(-20.0, 20.0)]
+  pond = [Point(-5.0, -5.0), Point(5.0, -5.0), Point(0.0, 5.0)]
+  park = map.cover([fence.list(), pond.list()])
+  expect park == Region(origin.ring(1)) and park.grown(1).count() == 19
+
+  // With a garden across the road, it has two pieces, and each has an outline.
+  estate = park.union(Region([Cell(3, 0)]))
+  outlines = estate.outlines()
+  expect estate.pieces().size == 2 and outlines.size == 2
+  expect outlines[0].outer.size == 18 and outlines[0].holes.size == 1
+
+  // Draw each loop as a polygon. Together, they're a shape that covers the same cells.
+  loops = outlines.flat_map(outline => outline.loops())
+  polygons = loops.map(corners => corners.map(corner => map.corner(corner)))
+  expect map.cover(polygons) == estate
+}
+```
+
+- `grown` gives every cell within a radius of one of the region's, and `shrunk` keeps the cells whose whole disc is in it.
+- `pieces` are its largest parts that are connected through shared edges, in the order of their least cells. `border` has each edge with exactly one of its cells in the region.
+- `outlines` has an `Outline` for each piece. Its `outer` loop of corners runs clockwise, and its `holes` counterclockwise, in the order of the least cells that they enclose. An island in a hole is a piece of its own. A loop starts at the least of the piece's cells that touch it, at the first of that cell's corners that's on the loop.
+- `cover` gives the cells whose centers a shape's loops enclose an odd number of times. Loops may run either way, repeat their first point, and cross themselves or each other. A center within a float's rounding error of a side may go either way, but shapes that tile an area, corner to corner, share out its cells with none twice and none missed.
+
+A region takes 16 bytes a cell, however far apart its cells are. Here n is the number of cells, and the times are for a million, as a disc or as one thin line, in a `stet build`. test/million.stet measures the last three rows.
+
+| Call | Time grows as | About |
+|-|-|-|
+| `count`, `cells` | 1 | |
+| `has` | log n | |
+| `plus`, `minus` | n | |
+| `Region(cells)`, `union`, `intersection`, `difference`, `rotated`, `reflected`, `pieces`, `border` | n log n | 0.5 s at most |
+| `grown`, `shrunk` | n log n × log radius, where n is the larger region's | 1 s, by 10 |
+| `outlines` | n log n | 1 s for the disc, and 3 s for the line |
+| `cover` | the points, the cells and the places where sides cross, times logarithms | 0.01 to 0.3 s, for 10,000 points |
+
+Sides that are much less than a cell apart cost `cover` more, though only by logarithms of their length. A million cells that lie in 5,000 slivers take 3 s if those are 10^5 cells long, and about a minute at 10^13.
 
 ## Limits
 - A coordinate is any Int. As with an Int, arithmetic that overflows panics, and never wraps. That can happen on the way to an answer that would fit, so if cells come from outside, check that `q` and `r` are within ±2^60.
 - Two answers outgrow an Int sooner: the `spiral_index` of a vector that's longer than `max_radius`, and the `center` of a cluster, which is about `2 * radius + 1` times as far out as its position. `Cluster.has` takes any cluster.
 - A radius is from 0 to `max_radius` (1,753,413,055), beyond which an Int can't count a disc's cells. `Radius.of(n)` checks one.
-- `ring`, `disc`, `line_to`, `rectangle` and `Cluster.cells` build lists, at 16 bytes a cell. Everything else takes constant time. A valid radius or line can need more memory than you have (a disc of radius 10,000 is 4.8 GB), so set a limit of your own on those that come from outside.
-- `cell_at` fails with `:not_finite` for a NaN or an infinity, and with `:too_far` for a point whose q or r is beyond ±2^45, where floats get too coarse.
+- `ring`, `disc`, `line_to`, `rectangle` and `Cluster.cells` build lists, at 16 bytes a cell. Everything else but regions takes constant time. A valid radius or line can need more memory than you have (a disc of radius 10,000 is 4.8 GB), so set a limit of your own on those that come from outside. The same goes for `grown`, and for `cover`, where three points can enclose more cells than memory holds. `outlines` needs about 100 bytes for each edge of the border.
+- `cell_at` fails with `:not_finite` for a NaN or an infinity, and with `:too_far` for a point whose q or r is beyond ±2^45, where floats get too coarse. `cover` fails the same way, for the first such point of its shape. So a region's outlines can be drawn and covered only if their corners are within that range.
 - `center`, `corner` and `outline` are only as good as an F64, and give no warning where that falls short. If cells are smaller than the gap between floats where they lie, a center may fall in another cell, so subtract a start from large values such as timestamps in nanoseconds. A point beyond an F64's range is infinite.
 - A radius out of range, a negative number of rows or columns, a place outside its cluster, a step off a line, a negative spiral index, or a cell size that's 0 or not finite is a caller's mistake. Each is checked at run time, and panics.
 
@@ -79,8 +128,14 @@ For calls that return:
 - Clusters of one radius touch just when their positions are neighbors.
 - A line joins its ends in the fewest steps, with no gaps, and has the same cells from either end. Each of its cells holds the point that's as far along the true line.
 - Converting a cell to a row and column and back, or the other way around, changes nothing. Each layout shifts the rows or columns that its name says, and its rectangle has just the rows and columns asked for, in reading order.
+- A region has just the cells that it's made from, and lists them in sorted order, once each. Regions with the same cells are equal. Union, intersection and difference are those of sets, and a region moves, rotates and reflects as its cells do.
+- Growing gives just the cells within the radius of one of the region's. Shrinking keeps just those whose whole disc is in it.
+- Each of a region's cells is in exactly one piece, and no other cell is in any. There's a walk between any two cells of a piece that never leaves it, and no two pieces touch. No piece is empty, and they're in the order of their least cells.
+- The border has each edge with exactly one of its cells in the region, once, and no other.
+- The outlines go along each edge of the border exactly once, and along no other edge. Each loop goes from corner to neighboring corner and back to its first, with none twice, and has the region on its right.
+- `cover` fails just when `cell_at` would for one of the shape's points, and as it would for the first of those.
 
-`edge_with`, `Vector.direction` and `cell_at` never panic. `cell_at` fails with `:not_finite` just when the point or the plane's origin isn't finite. The rest of its proof starts from the point's fractional q and r. They're refused just when one is beyond ±2^45, and otherwise get the cell that they're in, to within a trillionth of a cell.
+`edge_with`, `Vector.direction`, `Region.has` and `cell_at` never panic. `cell_at` fails with `:not_finite` just when the point or the plane's origin isn't finite. The rest of its proof starts from the point's fractional q and r. They're refused just when one is beyond ±2^45, and otherwise get the cell that they're in, to within a trillionth of a cell.
 
 On cells and vectors whose coordinates are within ±2^60, and the edges and corners named after those cells, these are also proved never to overflow. Running out of memory isn't covered.
 - `plus`, `minus`, `opposite`, `length`, `s`, and a `scaled` whose answer fits an Int.
@@ -94,6 +149,9 @@ On cells and vectors whose coordinates are within ±2^60, and the edges and corn
 - Planes and compass names match the picture.
 - Which of two cells a line takes where it passes midway between them.
 - The order in which cells and vectors sort.
+- Which cells `cover` gives. So it's only tested that tiles share out their cells, and that covering a region's outlines gives it back.
+- Which outline each loop goes in, which loop is the outer one, the order of holes, and where a loop starts.
+- That a saved region reads back, that calls on regions within ±2^60 don't panic, and what they cost.
 
 ## What's checked at run time
 The caller's mistakes under Limits panic, as do an overflow and building an edge or a corner under a second name. Reading a saved edge, corner or cluster that breaks its rule fails. It's tested, and not proved, that those checks are made.

@@ -1,5 +1,5 @@
-// The example in README.md.
-import hexgrid { Cell, Cluster, Layout, Plane, Point, RowColumn, Vector, origin }
+// The examples in README.md.
+import hexgrid { Cell, Cluster, Layout, Plane, Point, Region, RowColumn, Vector, origin }
 
 test "a tour" {
   // Cells move by vectors, and turn in sixths of a circle.
@@ -22,4 +22,24 @@ test "a tour" {
   (cluster, place) = camp.divide(1)
   expect cluster == Cluster(Cell(1, 0), radius: 1) and place == Vector(1, -1)
   expect cluster.cell(place) == camp
+}
+
+test "from a shape to its outlines" {
+  // A square park with a pond in it. Each loop of points closes by itself.
+  map = Plane(:pointy_top, size: 10.0)
+  fence = [Point(-20.0, -20.0), Point(20.0, -20.0), Point(20.0, 20.0), Point(-20.0, 20.0)]
+  pond = [Point(-5.0, -5.0), Point(5.0, -5.0), Point(0.0, 5.0)]
+  park = map.cover([fence.list(), pond.list()])
+  expect park == Region(origin.ring(1)) and park.grown(1).count() == 19
+
+  // With a garden across the road, it has two pieces, and each has an outline.
+  estate = park.union(Region([Cell(3, 0)]))
+  outlines = estate.outlines()
+  expect estate.pieces().size == 2 and outlines.size == 2
+  expect outlines[0].outer.size == 18 and outlines[0].holes.size == 1
+
+  // Draw each loop as a polygon. Together, they're a shape that covers the same cells.
+  loops = outlines.flat_map(outline => outline.loops())
+  polygons = loops.map(corners => corners.map(corner => map.corner(corner)))
+  expect map.cover(polygons) == estate
 }
