@@ -1,3 +1,4 @@
+import arrays
 import hexgrid { Cell, Orientation, Plane, Point, Region, Vector, origin }
 import random
 import ./helpers { patch, speckle }
@@ -190,4 +191,26 @@ test "a sliver's cells are found however far apart they are" {
   (beside, between) = (Point(0.3, 0.4 + 7.32e-8), Point(0.3, 0.4 + 3e-8))
   expect screen.cover([[start, end, beside]]).count() == 1_009
   expect_shared_out(screen, [start, end, beside], [[start, end, between], [between, end, beside]])
+}
+
+test "slivers that reach to the limit share out their cells" (q: Drawable, r: Drawable, seed: u64) {
+  plane = Plane(each(Orientation.all), 1.0)
+  var rng = random.new(seed)
+
+  // The nudge keeps them off a line of centers, where they'd have trillions of cells.
+  tip = plane.center(Cell(q, r)) * 0.5 + Point(rng.float(), rng.float()) * 1e12
+  base = Point(rng.float(), rng.float())
+  [left, middle, right] = arrays.map([-1e-11, 3e-12, 1e-11], step => base + Point(step, 0.0))
+  expect_shared_out(plane, [left, tip, right], [[left, tip, middle], [middle, tip, right]])
+}
+
+test "on any plane, a side and its way back enclose nothing" (plane: Plane, a: Point, b: Point) {
+  _ = (plane.cell_at(a), plane.cell_at(b)) catch _ { return }
+  expect plane.cover([[a, b]]) == Region([])
+}
+
+test "nor do they between any two cells" (from: (Drawable, Drawable), to: (Drawable, Drawable)) {
+  plane = Plane(each(Orientation.all), 0.7, Point(0.1, -0.3))
+  ends = [plane.center(Cell(from.0, from.1)), plane.center(Cell(to.0, to.1))]
+  expect plane.cover([ends.list()]) == Region([])
 }

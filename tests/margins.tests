@@ -36,9 +36,11 @@ test "growing adds each cell's disc" (
   expect Region(cells).grown(radius) == Region(cells.flat_map(cell => cell.disc(radius)))
 }
 
-test "shrinking keeps the cells whose discs fit" (bits: u64, radius: SmallRadius) {
+test "shrinking keeps the cells whose discs fit" (bits: u64, radius: SmallRadius, far: Coordinate) {
   gaps = scatter(bits).map(cell => Cell(5 * cell.q, 5 * cell.r))
   cells = Set.of(origin.disc(12)).difference(Set.of(gaps))
   kept = cells.filter(cell => cell.disc(radius).all(near => cells.has(near)))
   expect Region(cells.keys()).shrunk(radius) == Region(kept.keys())
+  move = Vector(far, -far)
+  expect Region(cells.keys()).plus(move).shrunk(radius) == Region(kept.keys()).plus(move)
 }
