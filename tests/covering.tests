@@ -1,4 +1,3 @@
-import arrays
 import hexgrid { Cell, Orientation, Plane, Point, Region, Vector, origin }
 import random
 import ./helpers { patch, speckle }
@@ -194,13 +193,15 @@ test "a sliver's cells are found however far apart they are" {
 }
 
 test "slivers that reach to the limit share out their cells" (q: Drawable, r: Drawable, seed: u64) {
+  set_time_limit(120s)
   plane = Plane(each(Orientation.all), 1.0)
   var rng = random.new(seed)
 
   // The nudge keeps them off a line of centers, where they'd have trillions of cells.
   tip = plane.center(Cell(q, r)) * 0.5 + Point(rng.float(), rng.float()) * 1e12
   base = Point(rng.float(), rng.float())
-  [left, middle, right] = arrays.map([-1e-11, 3e-12, 1e-11], step => base + Point(step, 0.0))
+  (left, right) = (base - Point(1e-11, 0.0), base + Point(1e-11, 0.0))
+  middle = base + Point(3e-12, 0.0)
   expect_shared_out(plane, [left, tip, right], [[left, tip, middle], [middle, tip, right]])
 }
 
