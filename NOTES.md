@@ -1,7 +1,7 @@
 # Notes
 
 ## Open questions
-None.
+- What should a turn do if it doesn't take cells to cells? Each cell is to go "to the cell where its center lands". But an odd number of turns about a corner puts every center exactly on a corner, and turns about an edge that aren't a multiple of 3 put every center exactly on an edge. Today those calls fail with `:between_cells`. They could instead nudge every center the same way, which would keep a piece's shape. But that way would be arbitrary, and turning a piece once and then once more wouldn't be the same as turning it twice.
 
 ## Rules that must always hold
 1. Rotating or reflecting two cells never changes how far apart they are.
@@ -14,6 +14,8 @@ None.
 8. A region's outlines go along every edge of its border exactly once, and along no other edge.
 9. Each of a region's cells is in exactly one piece. I can walk between any two cells of a piece without leaving it, and no two pieces touch.
 10. If I draw a region's outlines on a plane and cover them, I get that region back, wherever floats are fine enough to tell its cells apart.
+11. A region rotates about a corner or an edge just as its cells do.
+12. Rotating about a corner or an edge gives the same answer whichever of its cells I name it from.
 
 ## Other rules
 - Where a line passes midway between two cells, it takes the one with the greater q, or if those are equal the greater r. So a rotated or reflected line may differ at such a tie.
@@ -22,6 +24,8 @@ None.
 - Neighbors, edges and rings start in the east and run clockwise, and corners start in the southeast. A disc is its rings, from the center outward.
 - An edge lists the cell that it's named after first, and its corners clockwise around that cell. A corner's neighbors are in the order of its edges.
 - Cells and vectors sort by q, and then by r.
+- Rotating about a corner or the middle of an edge takes each cell to the one whose center its own lands on. Turns that would land it between cells fail, however far out the cell is. The empty region has no cell to land there, so it stays empty by any number of turns.
+- Rotating about a corner or an edge works as far out as rotating about a cell, and panics on overflow in the same way.
 - A ring of radius 0 is its center, and a cluster of radius 0 is one cell.
 - In every layout the origin is at row 0 and column 0, and rows and columns may be negative.
 - Regions with the same cells are equal, also once saved and read back. A region is saved as the sorted list of its cells, and any list of cells reads as a region.
