@@ -13,6 +13,7 @@ part parts/vectors
 part parts/cells
 part parts/symmetry
 part parts/borders
+part parts/pivots
 part parts/spots
 part parts/rings
 part parts/lines

@@ -30,6 +30,9 @@ internal spec fn Cell.spot(self) -> Spot { Spot { q: 6 * @q, r: 6 * @r } }
 internal spec fn Edge.spot(self) -> Spot { edge_position(@cell, @side) }
 internal spec fn Corner.spot(self) -> Spot { corner_position(@cell, @tip) }
 
+// Whether this is the center of a cell.
+internal spec fn Spot.is_center(self) -> Bool { @q % 6 == 0 and @r % 6 == 0 }
+
 internal spec fn Spot.gap(self, other: Spot) -> Int { steps(other.q - @q, other.r - @r) }
 
 internal spec fn Spot.is_midway(self, a: Spot, b: Spot) -> Bool {

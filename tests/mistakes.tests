@@ -92,3 +92,12 @@ test "an answer beyond Int's range panics, and doesn't wrap or clamp" {
   expect_panic(() => Layout.odd_rows.row_column(last))
   expect_panic(() => Cluster(last, 1).center())
 }
+
+test "the last step of a turn about a corner or an edge panics if it leaves Int's range" {
+  last = Cell(Int.max_value(), 0)
+  (corner, edge) = (last.corner(:north), last.edge(:east))
+  expect last.rotated_about_corner(2, corner) == Cell(Int.max_value(), -1)
+  expect last.rotated_about_edge(6, edge) == last
+  expect_panic(() => last.rotated_about_corner(4, corner) catch _ { origin })
+  expect_panic(() => last.rotated_about_edge(3, edge) catch _ { origin })
+}
