@@ -81,6 +81,27 @@ pub fn Region.rotated(self, turns: Int, center: Cell = origin) -> Region {
   Region(@members.map(cell => cell.rotated(turns, center)))
 }
 
+// Rotates clockwise around `corner`. It fails if `turns` is odd, unless the region is empty.
+pub fn Region.rotated_about_corner(self, turns: Int, corner: Corner) -> Region fails TurnError {
+  claim fails == (@count() > 0 and turns.floor_mod(2) != 0)
+  claim if succeeds {
+    result == Region(@cells().map(cell => cell.rotated_about_corner(turns, corner)))
+  }
+
+  Region(@members.map(cell => cell.rotated_about_corner(turns, corner)))
+}
+
+// Rotates clockwise around the middle of `edge`. It fails if `turns` isn't a multiple of 3, unless
+// the region is empty.
+pub fn Region.rotated_about_edge(self, turns: Int, edge: Edge) -> Region fails TurnError {
+  claim fails == (@count() > 0 and turns.floor_mod(3) != 0)
+  claim if succeeds {
+    result == Region(@cells().map(cell => cell.rotated_about_edge(turns, edge)))
+  }
+
+  Region(@members.map(cell => cell.rotated_about_edge(turns, edge)))
+}
+
 // Reflects in a mirror that passes through `center`.
 pub fn Region.reflected(self, mirror: Mirror, center: Cell = origin) -> Region {
   claim result == Region(@cells().map(cell => cell.reflected(mirror, center)))

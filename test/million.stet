@@ -1,5 +1,5 @@
 // Runs regions of a million cells, checks the answers, and prints how long each took.
-import hexgrid { Cell, Plane, Point, Region, cell_count, origin }
+import hexgrid { Cell, Plane, Point, Region, Vector, cell_count, origin }
 import math { tau }
 import random
 
@@ -40,6 +40,15 @@ fn main() {
   check("outline a disc", () => disc.count() == 1_081_801 and loop_sizes(disc) == [[7_206]])
   check("grow a disc", () => disc.grown(10) == Region(origin.disc(610)))
   check("shrink a disc", () => disc.shrunk(10) == Region(origin.disc(590)))
+  check("turn a disc about a corner", () => {
+    turned = disc.rotated_about_corner(2, origin.corner(:south_east)) catch _ { return false }
+    turned == disc.plus(Vector(1, 0))
+  })
+
+  check("turn a disc about an edge", () => {
+    turned = disc.rotated_about_edge(3, origin.edge(:south_east)) catch _ { return false }
+    turned == disc.plus(Vector(0, 1))
+  })
 
   for end in [Cell(999_999, 0), Cell(0, 999_999)] {
     line = Region(origin.line_to(end))

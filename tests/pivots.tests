@@ -1,5 +1,6 @@
-import hexgrid { Cell, Direction, Plane, Point, origin }
+import hexgrid { Cell, Direction, Plane, Point, Region, origin }
 import math { tau }
+import ./helpers { Coordinate, scatter }
 
 test "three cells trade places about their corner" {
   corner = origin.corner(:south_east)
@@ -91,5 +92,42 @@ test "a cell goes where its center lands in the picture" (q: i8, r: i8, pivot_q:
         none => expect cell.rotated_about_edge(turns, pivot.edge(side)) fails :between_cells
       }
     }
+  }
+}
+
+test "the region of a corner's three cells is unchanged by two turns about it" {
+  piece = Region([origin, Cell(1, 0), Cell(0, 1)])
+  expect piece.rotated_about_corner(2, origin.corner(:south_east)) == piece
+}
+
+test "a row of three turns about a corner or an edge" {
+  row = Region([origin, Cell(1, 0), Cell(2, 0)])
+  expect row.rotated_about_corner(2, origin.corner(:south_east))
+    == Region([Cell(-1, 2), Cell(0, 1), Cell(1, 0)])
+  expect row.rotated_about_edge(3, origin.edge(:east)) == Region([Cell(-1, 0), origin, Cell(1, 0)])
+}
+
+test "a region's turns fail if its cells would land between cells" {
+  region = Region(origin.disc(each(0, 2)))
+  expect region.rotated_about_corner(each(-1, 1, 3), origin.corner(:north)) fails :between_cells
+  expect region.rotated_about_edge(each(-1, 1, 2, 4), origin.edge(:east)) fails :between_cells
+}
+
+test "the empty region stays empty by any turns" (cell: Cell, turns: Int) {
+  expect Region([]).rotated_about_corner(turns, cell.corner(:south)) == Region([])
+  expect Region([]).rotated_about_edge(turns, cell.edge(:east)) == Region([])
+}
+
+test "a region turns as its cells do" (bits: u64, q: Coordinate, r: Coordinate, times: i32) {
+  cells = scatter(bits)
+  (corner_turns, edge_turns) = (2 * Int(times), 3 * Int(times))
+  for corner in Cell(q, r).corners() {
+    expect Region(cells).rotated_about_corner(corner_turns, corner)
+      == Region(cells.map(cell => cell.rotated_about_corner(corner_turns, corner)))
+  }
+
+  for edge in Cell(q, r).edges() {
+    expect Region(cells).rotated_about_edge(edge_turns, edge)
+      == Region(cells.map(cell => cell.rotated_about_edge(edge_turns, edge)))
   }
 }
