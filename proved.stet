@@ -39,6 +39,20 @@ pub proof fn rotation_keeps_distance(a: Cell, b: Cell, turns: Int, center: Cell)
   claim a.rotated(turns, center).distance_to(b.rotated(turns, center)) == a.distance_to(b)
 }
 
+pub proof fn rotation_about_a_corner_keeps_distance(a: Cell, b: Cell, turns: Int, corner: Corner) {
+  require turns.floor_mod(2) == 0
+
+  claim a.rotated_about_corner(turns, corner).distance_to(b.rotated_about_corner(turns, corner))
+    == a.distance_to(b)
+}
+
+pub proof fn rotation_about_an_edge_keeps_distance(a: Cell, b: Cell, turns: Int, edge: Edge) {
+  require turns.floor_mod(3) == 0
+
+  claim a.rotated_about_edge(turns, edge).distance_to(b.rotated_about_edge(turns, edge))
+    == a.distance_to(b)
+}
+
 pub proof fn reflection_keeps_distance(a: Cell, b: Cell, mirror: Mirror, center: Cell) {
   claim a.reflected(mirror, center).distance_to(b.reflected(mirror, center)) == a.distance_to(b)
 }
@@ -282,6 +296,16 @@ pub fn border_moves_never_overflow(
 
   _ = (edge.rotated(turns, center), edge.reflected(mirror, center))
   _ = (corner.rotated(turns, center), corner.reflected(mirror, center))
+}
+
+// This takes any of `pivot`'s corners and edges, even those named after a cell just out of range.
+pub fn pivots_never_overflow(cell: Cell, pivot: Cell, tip: Diagonal, side: Direction, turns: Int) {
+  proved require is_in_safe_range(cell) and is_in_safe_range(pivot)
+
+  claim never panics
+
+  _ = cell.rotated_about_corner(turns, pivot.corner(tip)) catch _ {}
+  _ = cell.rotated_about_edge(turns, pivot.edge(side)) catch _ {}
 }
 
 // Running out of memory isn't covered.
