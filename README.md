@@ -43,19 +43,42 @@ A `Direction` names a side, and a `Diagonal` names a corner (`:north`, `:north_e
 |-|-|
 | Displacements | `Vector`: `plus`, `minus`, `scaled`, `opposite`, `length`, `direction`. `Direction.vector` is one step. |
 | Positions | `Cell`: `plus`, `minus`, `vector_to`, `distance_to`, `neighbor`, `neighbors` |
-| Symmetry | `rotated(turns)` and `reflected(mirror)`, on vectors, directions, diagonals, cells, edges and corners. The last three take an optional `center`. A turn is 60° clockwise. |
+| Symmetry | `rotated(turns)` and `reflected(mirror)`, on vectors, directions, diagonals, cells, edges and corners. The last three take an optional `center`. A turn is 60° clockwise. Cells and regions also have `rotated_about_corner(turns, corner)` and `rotated_about_edge(turns, edge)`. |
 | Edges | `Cell`: `edge`, `edges`, `edge_with`. `Edge`: `cells`, `corners`, `plus` |
 | Corners | `Cell`: `corner`, `corners`. `Corner`: `cells`, `edges`, `neighbors`, `plus` |
 | Rings | `Cell.ring`, `Cell.disc` and `cell_count`. `Vector.spiral_index` and `Vector.from_spiral_index` number a disc's cells or a cluster's places from 0. |
 | Lines | `Cell.line_to`, or `Cell.toward` for one of its cells |
 | Clusters | `Cell.divide`. `Cluster`: `cell`, `center`, `cells`, `has`. Its `position` is a cell of a coarser grid, which has neighbors and can be divided again. |
-| Regions | `Region`: `count`, `has`, `cells`, `union`, `intersection`, `difference`, `plus`, `minus`, `rotated`, `reflected`, `grown`, `shrunk`, `pieces`, `border`, `outlines`. `Outline`: `outer`, `holes`, `loops`. `Plane.cover` makes a region from a shape. |
+| Regions | `Region`: `count`, `has`, `cells`, `union`, `intersection`, `difference`, `plus`, `minus`, `rotated`, `rotated_about_corner`, `rotated_about_edge`, `reflected`, `grown`, `shrunk`, `pieces`, `border`, `outlines`. `Outline`: `outer`, `holes`, `loops`. `Plane.cover` makes a region from a shape. |
 | Rows and columns | `Layout` (`odd_rows`, `even_rows`, `odd_columns` or `even_columns`): `row_column`, `cell`, `rectangle` |
 | Points | `Plane` (`:pointy_top` or `:flat_top`): `cell_at`, `center`, `corner`, `outline`. For a plot, set `x_size` and `y_size` separately. A negative `y_size` makes y grow upward. |
 
 Cells, vectors, edges, corners, clusters and regions are plain data, which you can compare with `==`, use as keys and save inside your own records. Cells and vectors also sort.
 
 Hexagons of one radius tile the grid in two ways, which mirror each other. Clusters use the one in which the cluster east of the origin's is centered on `Cell(2 * radius + 1, -radius)`.
+
+## Rotating about a corner or an edge
+A cell or a region can rotate about any corner, or the middle of any edge, whether or not it touches them.
+
+```stet
+import local/hexgrid { Cell, Region, origin }
+
+test "a piece spins about its corner" {
+  // These three cells meet at one corner, so two turns move each to the next one's place.
+  middle = origin.corner(:south_east)
+  piece = Region([origin, Cell(1, 0), Cell(0, 1)])
+  expect origin.rotated_about_corner(2, middle) == Cell(1, 0)
+  expect piece.rotated_about_corner(2, middle) == piece
+
+  // One turn would leave them between cells.
+  expect piece.rotated_about_corner(1, middle) fails :between_cells
+
+  // A domino's halves trade places in three turns about the edge between them.
+  expect origin.rotated_about_edge(3, origin.edge(:east)) == Cell(1, 0)
+}
+```
+
+Cells only land on cells every 2 turns about a corner, and every 3 about an edge. Any other number of turns puts each center exactly on a border, and fails with `:between_cells`, a `TurnError`. The empty region stays empty by any number of turns.
 
 ## Regions
 A region is a finite set of cells, made from any list or by covering a shape.
@@ -89,14 +112,14 @@ test "from a shape to its outlines" {
 - `outlines` has an `Outline` for each piece. Its `outer` loop of corners runs clockwise, and its `holes` counterclockwise, in the order of the least cells that they enclose. An island in a hole is a piece of its own. A loop starts at the least of the piece's cells that touch it, at the first of that cell's corners that's on the loop.
 - `cover` gives the cells whose centers a shape's loops enclose an odd number of times. Loops may run either way, repeat their first point, and cross themselves or each other. A center within a float's rounding error of a side may go either way, but shapes that tile an area, corner to corner, share out its cells with none twice and none missed.
 
-A region takes 16 bytes a cell, however far apart its cells are. Here n is the number of cells, and the times are for a million, as a disc or as one thin line, in a `stet build`. test/million.stet measures the last three rows.
+A region takes 16 bytes a cell, however far apart its cells are. Here n is the number of cells, and the times are for a million, as a disc or as one thin line, in a `stet build`. test/million.stet measures the last three rows, and rotating about a corner or an edge.
 
 | Call | Time grows as | About |
 |-|-|-|
 | `count`, `cells` | 1 | |
 | `has` | log n | |
 | `plus`, `minus` | n | |
-| `Region(cells)`, `union`, `intersection`, `difference`, `rotated`, `reflected`, `pieces`, `border` | n log n | 0.5 s at most |
+| `Region(cells)`, `union`, `intersection`, `difference`, the three rotations, `reflected`, `pieces`, `border` | n log n | 0.5 s at most |
 | `grown`, `shrunk` | n log n × log radius, where n is the larger region's | 1 s, by 10 |
 | `outlines` | n log n | 1 s for the disc, and 3 s for the line |
 | `cover` | the points, the cells and the places where sides cross, times logarithms | 0.01 to 0.3 s, for 10,000 points |
@@ -121,6 +144,7 @@ For calls that return:
 - Adding, subtracting and scaling are exact.
 - The distance between two cells is the fewest steps between them, and rotating or reflecting both doesn't change it.
 - Cells, edges and corners turn clockwise, reflect in the mirror that's named, and move together. The center is the origin unless another is given. Vectors, directions and diagonals turn and reflect the same way.
+- Rotating about a corner or an edge takes a cell to the one that's centered where its own center lands. That depends only on where the corner or edge is, and not on which cell it's named from. It fails just when the turns aren't a multiple of 2 for a corner, or of 3 for an edge, and then no cell is centered there. A region rotates as its cells do, and fails just when one of them would.
 - Two edges, or two corners, are equal exactly when they're in the same place.
 - An edge lists the two cells and two corners that it touches, and `edge_with` finds the edge between two neighbors, or none for any other two cells. A cell lists its neighbors, edges and corners clockwise, and a corner does the same with its cells, edges and neighbors.
 - A ring has every cell at its distance, once, and no others. It starts in the east and walks clockwise.
@@ -140,6 +164,7 @@ For calls that return:
 On cells and vectors whose coordinates are within ±2^60, and the edges and corners named after those cells, these are also proved never to overflow. Running out of memory isn't covered.
 - `plus`, `minus`, `opposite`, `length`, `s`, and a `scaled` whose answer fits an Int.
 - `distance_to`, `rotated`, `reflected`, and converting to a row and column and back.
+- A cell's `rotated_about_corner` and `rotated_about_edge`, about any corner or edge of such a cell.
 - `edge`, `corner`, and listing what a cell, an edge or a corner touches.
 - `ring`, `disc`, `line_to`, `toward`, and a `rectangle` whose cells an Int can count.
 - The `center` and `cells` of a cell's cluster, and the `spiral_index` of its place.

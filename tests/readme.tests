@@ -43,3 +43,17 @@ test "from a shape to its outlines" {
   polygons = loops.map(corners => corners.map(corner => map.corner(corner)))
   expect map.cover(polygons) == estate
 }
+
+test "a piece spins about its corner" {
+  // These three cells meet at one corner, so two turns move each to the next one's place.
+  middle = origin.corner(:south_east)
+  piece = Region([origin, Cell(1, 0), Cell(0, 1)])
+  expect origin.rotated_about_corner(2, middle) == Cell(1, 0)
+  expect piece.rotated_about_corner(2, middle) == piece
+
+  // One turn would leave them between cells.
+  expect piece.rotated_about_corner(1, middle) fails :between_cells
+
+  // A domino's halves trade places in three turns about the edge between them.
+  expect origin.rotated_about_edge(3, origin.edge(:east)) == Cell(1, 0)
+}
