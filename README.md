@@ -144,13 +144,14 @@ For calls that return:
 - Adding, subtracting and scaling are exact.
 - The distance between two cells is the fewest steps between them, and rotating or reflecting both doesn't change it.
 - Cells, edges and corners turn clockwise, reflect in the mirror that's named, and move together. The center is the origin unless another is given. Vectors, directions and diagonals turn and reflect the same way.
-- Rotating about a corner or an edge takes a cell to the one that's centered where its own center lands. That depends only on where the corner or edge is, and not on which cell it's named from. It fails just when the turns aren't a multiple of 2 for a corner, or of 3 for an edge, and then no cell is centered there. A region rotates as its cells do, and fails just when one of them would.
+- Rotating about a corner or an edge takes each cell to where its center lands, whichever cell you name the corner or edge from. A region rotates as its cells do.
+- Those rotations fail just when a center would land between cells. That's when the turns aren't a multiple of 2 for a corner, or of 3 for an edge.
 - Two edges, or two corners, are equal exactly when they're in the same place.
 - An edge lists the two cells and two corners that it touches, and `edge_with` finds the edge between two neighbors, or none for any other two cells. A cell lists its neighbors, edges and corners clockwise, and a corner does the same with its cells, edges and neighbors.
 - A ring has every cell at its distance, once, and no others. It starts in the east and walks clockwise.
-- A disc, or a cluster's list of cells, has every cell within its radius, once, and no others. A cell's position in it is its `spiral_index`, and `from_spiral_index` is the exact reverse.
+- A disc, or a cluster's list of cells, has every cell within its radius, once, and no others. A cell's position in the list is the `spiral_index` of the vector to it from the center, and `from_spiral_index` is the exact reverse.
 - Clusters of one radius touch just when their positions are neighbors.
-- A line joins its ends in the fewest steps, with no gaps, and has the same cells from either end. Each of its cells holds the point that's as far along the true line.
+- A line joins its ends in the fewest steps, with no gaps, and has the same cells from either end. If you mark equal steps along the straight line between its ends' centers, each mark is in that step's cell.
 - Converting a cell to a row and column and back, or the other way around, changes nothing. Each layout shifts the rows or columns that its name says, and its rectangle has just the rows and columns asked for, in reading order.
 - A region has just the cells that it's made from, and lists them in sorted order, once each. Regions with the same cells are equal. Union, intersection and difference are those of sets, and a region moves, rotates and reflects as its cells do.
 - Growing gives just the cells within the radius of one of the region's. Shrinking keeps just those whose whole disc is in it.
@@ -159,7 +160,10 @@ For calls that return:
 - The outlines go along each edge of the border exactly once, and along no other edge. Each loop goes from corner to neighboring corner and back to its first, with none twice, and has the region on its right.
 - `cover` fails just when `cell_at` would for one of the shape's points, and as it would for the first of those.
 
-`edge_with`, `Vector.direction`, `Region.has` and `cell_at` never panic. `cell_at` fails with `:not_finite` just when the point or the plane's origin isn't finite. The rest of its proof starts from the point's fractional q and r. They're refused just when one is beyond ±2^45, and otherwise get the cell that they're in, to within a trillionth of a cell.
+For any input:
+- `edge_with`, `Vector.direction`, `Region.has` and `cell_at` never panic.
+- `cell_at` fails with `:not_finite` just when the point or the plane's origin isn't finite.
+- A point rounds to the cell that it's in, but only the last step of that is proved. `cell_at` first converts x and y to a fractional q and r. The last step refuses those just when one is beyond ±2^45, and otherwise gives the cell that they're in, to within a trillionth of a cell.
 
 On cells and vectors whose coordinates are within ±2^60, and the edges and corners named after those cells, these are also proved never to overflow. Running out of memory isn't covered.
 - `plus`, `minus`, `opposite`, `length`, `s`, and a `scaled` whose answer fits an Int.
@@ -170,13 +174,16 @@ On cells and vectors whose coordinates are within ±2^60, and the edges and corn
 - The `center` and `cells` of a cell's cluster, and the `spiral_index` of its place.
 
 ## What's only tested
-- Converting between a point's x and y and its fractional q and r, in `cell_at`, `center`, `corner` and `outline`. So it's only tested that a point on a screen gets the cell that's drawn around it, or `:too_far`.
+- Converting between a point's x and y and its fractional q and r, in `cell_at`, `center`, `corner` and `outline`. So it's only tested that a point on a screen gets the cell that's drawn around it, or `:too_far`. The conversion's error grows with the distance from the origin, to about a hundredth of a cell at ±2^45.
 - Planes and compass names match the picture.
 - Which of two cells a line takes where it passes midway between them.
 - The order in which cells and vectors sort.
 - Which cells `cover` gives. So it's only tested that tiles share out their cells, and that covering a region's outlines gives it back.
-- Which outline each loop goes in, which loop is the outer one, the order of holes, and where a loop starts.
-- That a saved region reads back, that calls on regions within ±2^60 don't panic, and what they cost.
+- That there's one outline for each piece, which outline each loop goes in, which loop is the outer one, the order of holes, and where a loop starts.
+- That `Outline.loops` lists all of an outline's loops. The proofs are about `outer` and `holes`.
+- That a region rotates and reflects about the origin when no center is given.
+- That a saved region reads back.
+- That `cover`, and calls on regions within ±2^60, don't panic, and how long they take.
 
 ## What's checked at run time
 The caller's mistakes under Limits panic, as do an overflow and building an edge or a corner under a second name. Reading a saved edge, corner or cluster that breaks its rule fails. It's tested, and not proved, that those checks are made.
