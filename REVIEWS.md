@@ -31,3 +31,21 @@ All of it was from a separate program that added the package with `stet add`. Th
 - 4,000 points for `cell_at`, out to 2^44. The worst was a thousandth of a cell outside the one that it got.
 
 Values work as keys, and read back from JSON and bytes, also at the ends of Int's range. A saved region that's cut short is refused. Regions of a million cells (a disc, lines, rings, noise, many holes and scattered cells) kept to README.md's times. Combs, spirals, scribbles, retraced loops and far-apart islands of up to 10,000 points were each covered in under a second.
+
+## 2027-01-07, at a12e310
+No new bug. The code hasn't changed since the review above, so its bug and its four gaps are still open.
+
+### A gap for the owner to decide
+**A shape's area doesn't limit how many cells it covers.** README.md leaves it to the caller to limit `cover`, but doesn't say what to measure. On `Plane(:pointy_top, 1.0)`, the triangle (0, 0), (1e8, 0), (0, -1e-9) has a fiftieth of a cell's area. It covers 57,735,026 cells, in 6 s and 2.2 GB, because one side runs along a row of centers. That's the right answer by NOTES.md, and with +1e-9 it covers none. But a server that limits uploaded shapes by their area would let it through. Should README.md say to limit the bounding box?
+
+### What was tried
+The callers were separate programs that added the package with `stet add`.
+- **Answers.** These matched exact models written in Python:
+  - 5,675 shapes for `cover`, and their points for `cell_at`, on random planes with sizes from the least float to the greatest, and origins up to 2^54 cells from zero. 2,015 were refused, each for the right reason. The worst point was under a hundredth of a cell outside the one that it got.
+  - 5,000 cases each of `toward`, `divide` and the four layouts, out to ±2^60 and `max_radius`. 591 of the steps were ties, and each went as NOTES.md says.
+- **Tiles.** 180,000 triangles between centers and corners, on a plane in degrees of longitude and latitude, shared out 809,772 cells with none twice and none missed.
+- **Other targets.** Those Python cases, with rotations, reflections, spirals and 500 regions, print the same bytes from `stet build`, `stet run` and `stet run --js`. The tests that can run as Wasm pass there. `stet run --js` took 12 s to outline a disc of a million cells, and 20 s for a line.
+- **Shipping.** `stet release` passes, and so do `stet prove deps` and README.md's three examples in a caller. Regions and outlines work as constants.
+- **Saving.** Planes, outlines, maps and sets with edges, corners, clusters or regions as keys, and a region of a million cells all read back from JSON and bytes. Of 8,790 copies of a save with one byte overwritten, none read back as an invalid value.
+- **Time.** Outlining cells that are 2 to 2^42 apart takes about the same time at each spacing. Outlines of 4 to 6 million points cover back to their regions in 3 to 5 s. Growing by 600 and shrinking by `max_radius` each take under a second. The slowest shape was a slanted scribble of 10,000 points, a few cells wide, which took 9 s for a million cells.
+- **Memory.** Small results of `intersection`, `difference` and `shrunk` don't keep the memory of the large regions that they came from. `outlines` peaks at 90 to 125 bytes for each edge of the border, about as README.md says.
