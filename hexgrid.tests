@@ -1,6 +1,60 @@
-// Covering's private steps, on small whole numbers, where exact ties are common.
+// What callers can't see: the room in a region's list, and covering's private steps.
+import bytes { Bytes }
+import json { Json }
 import random
+import sim
 
+// How many more cells fit in the memory that a region holds. The region has to be moved here, since
+// a copy has no spare room.
+fn spare_room(take region: Region) -> Int {
+  var cells = take region.members, room = 0
+  while sim.bytes_allocated(() => cells.push(origin)) == 0 { room += 1 }
+  room
+}
+
+test "spare room can be measured" {
+  var members: List<Cell> = [origin]
+  members.reserve_exact(9)
+  expect spare_room(Region { members }) == 9
+}
+
+// A list that's saved as the first is read as the second, with its repeats.
+data SavedCells is Json, Bytes { land: List<Cell> }
+data SavedRealm is Json, Bytes { land: Region }
+
+// Up to 200 cells near the origin. They may be all repeats, or scattered, or fill an area.
+fn some_cells(edit rng: random.Rng) -> List<Cell> {
+  var cells = List<Cell>()
+  width = 1 + rng.below(12)
+  for _ in 0..rng.below(200) { cells.push(Cell(rng.below(width), rng.below(width))) }
+  cells
+}
+
+test "a region has room for just its cells, however it was made" (seed: u64, turns: i8) {
+  var rng = random.new(seed)
+  (cells, other) = (some_cells(edit rng), Region(some_cells(edit rng)))
+  (region, saved) = (Region(copy cells), SavedCells { land: copy cells })
+  (plane, radius) = (Plane(:pointy_top, 1.0), rng.below(3))
+  expect spare_room(Region(some_cells(edit rng))) == 0
+  expect spare_room(json.decode<SavedRealm>(json.encode(saved)).land) == 0
+  realm = bytes.try_decode<SavedRealm>(bytes.encode(saved)) else panic("any list of cells reads")
+  expect spare_room(take realm.land) == 0
+  expect spare_room(region.union(other)) == 0
+  expect spare_room(region.intersection(other)) == 0
+  expect spare_room(region.difference(other)) == 0
+  expect spare_room(region.plus(Vector(1, -2))) == 0
+  expect spare_room(region.minus(Vector(1, -2))) == 0
+  expect spare_room(region.rotated(turns)) == 0
+  expect spare_room(region.rotated_about_corner(2 * Int(turns), origin.corner(:north))) == 0
+  expect spare_room(region.rotated_about_edge(3 * Int(turns), origin.edge(:east))) == 0
+  expect spare_room(region.reflected(:through_edge(:east))) == 0
+  expect spare_room(region.grown(radius)) == 0
+  expect spare_room(region.shrunk(radius)) == 0
+  expect spare_room(plane.cover([cells.first_items(9).map(cell => plane.center(cell))])) == 0
+  for piece in take region.pieces() { expect spare_room(piece) == 0 }
+}
+
+// The tests below use small whole numbers, where exact ties are common.
 test "a side's strokes cut each column where the side does" (seed: u64) {
   var rng = random.new(seed)
   for _ in 0..100 {
