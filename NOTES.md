@@ -16,6 +16,7 @@
 10. If I draw a region's outlines on a plane and cover them, I get that region back, wherever floats are fine enough to tell its cells apart.
 11. A region rotates about a corner or an edge just as its cells do.
 12. Rotating about a corner or an edge gives the same answer whichever of its cells I name it from.
+13. The memory that a region keeps depends only on how many cells it has, and never on what it was made from.
 
 ## Other rules
 - Where a line passes midway between two cells, it takes the one with the greater q, or if those are equal the greater r. So a rotated or reflected line may differ at such a tie.

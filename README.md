@@ -112,7 +112,7 @@ test "from a shape to its outlines" {
 - `outlines` has an `Outline` for each piece. Its `outer` loop of corners runs clockwise, and its `holes` counterclockwise, in the order of the least cells that they enclose. An island in a hole is a piece of its own. A loop starts at the least of the piece's cells that touch it, at the first of that cell's corners that's on the loop.
 - `cover` gives the cells whose centers a shape's loops enclose an odd number of times. Loops may run either way, repeat their first point, and cross themselves or each other. A center within a float's rounding error of a side may go either way, but shapes that tile an area, corner to corner, share out its cells with none twice and none missed.
 
-A region takes 16 bytes a cell, however far apart its cells are. Here n is the number of cells, and the times are for a million, as a disc or as one thin line, in a `stet build`. test/million.stet measures the last three rows, and rotating about a corner or an edge.
+A region takes 16 bytes a cell and a small fixed amount, however far apart its cells are, and however it was made or read. Here n is the number of cells, and the times are for a million, as a disc or as one thin line, in a `stet build`. test/million.stet measures the last three rows, and rotating about a corner or an edge.
 
 | Call | Time grows as | About |
 |-|-|-|
@@ -183,6 +183,7 @@ On cells and vectors whose coordinates are within ±2^60, and the edges and corn
 - That `Outline.loops` lists all of an outline's loops. The proofs are about `outer` and `holes`.
 - That a region rotates and reflects about the origin when no center is given.
 - That a saved region reads back.
+- That a region keeps only its cells' memory. Each call that makes one is tested for spare room, and test/memory.stet measures a program that keeps many.
 - That `cover`, and calls on regions within ±2^60, don't panic, and how long they take.
 
 ## What's checked at run time

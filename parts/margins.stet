@@ -136,17 +136,20 @@ fn joined(runs: [Run]) -> List<Run> {
   done
 }
 
+// The runs don't overlap, so the list can be made at its final size. Fitting it afterward would
+// need twice the memory.
 fn region_of(runs: [Run]) -> Region {
   claim every cell: Cell { result.has(cell) == is_in_runs(cell.site(), runs) }
 
   var cells = List<Cell>()
+  cells.reserve_exact(runs.sum(run => run.last - run.first + 1))
   for at, run in runs {
     invariant every cell: Cell { cells.has(cell) == is_in_runs(cell.site(), runs[..at]) }
 
     cells.append(run.cells())
   }
 
-  Region(cells)
+  Region { members: ascending(cells) }
 }
 
 fn Run.cells(self) -> List<Cell> {

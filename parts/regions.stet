@@ -2,6 +2,7 @@
 part of hexgrid
 
 // A finite set of cells, possibly empty. It has only one form, so `==` compares its cells.
+// Its list has no spare room: it's either made at its final size, or `fitted`.
 pub type Region { members: List<Cell> }
   claim is_ascending(@members)
 
@@ -19,9 +20,25 @@ pub Region is StandIn {
 pub fn Region.new(take cells: List<Cell>) -> Region {
   claim every cell: Cell { result.cells().has(cell) == (old cells).has(cell) }
 
+  Region { members: fitted(ascending(cells)) }
+}
+
+// Sorts the cells and drops their repeats.
+fn ascending(take cells: List<Cell>) -> List<Cell> {
+  claim is_ascending(result)
+  claim every cell: Cell { result.has(cell) == (old cells).has(cell) }
+
   cells.sort()
   cells.dedup()
-  Region { members: cells }
+  cells
+}
+
+// Moves the cells to a list that has no spare room.
+fn fitted(take cells: List<Cell>) -> List<Cell> {
+  claim result == old cells
+
+  cells.shrink_to_fit()
+  cells
 }
 
 // Its cells, once each, sorted by q and then by r.
@@ -52,14 +69,14 @@ pub fn Region.union(self, other: Region) -> Region {
 pub fn Region.intersection(self, other: Region) -> Region {
   claim every cell: Cell { result.has(cell) == (@has(cell) and other.has(cell)) }
 
-  Region { members: @members.filter(cell => other.has(cell)) }
+  Region { members: fitted(@members.filter(cell => other.has(cell))) }
 }
 
 // The cells of this region that the other doesn't have.
 pub fn Region.difference(self, other: Region) -> Region {
   claim every cell: Cell { result.has(cell) == (@has(cell) and not other.has(cell)) }
 
-  Region { members: @members.filter(cell => not other.has(cell)) }
+  Region { members: fitted(@members.filter(cell => not other.has(cell))) }
 }
 
 pub fn Region.plus(self, vector: Vector) -> Region {
