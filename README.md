@@ -110,7 +110,8 @@ test "from a shape to its outlines" {
 - `grown` gives every cell within a radius of one of the region's, and `shrunk` keeps the cells whose whole disc is in it.
 - `pieces` are its largest parts that are connected through shared edges, in the order of their least cells. `border` has each edge with exactly one of its cells in the region.
 - `outlines` has an `Outline` for each piece. Its `outer` loop of corners runs clockwise, and its `holes` counterclockwise, in the order of the least cells that they enclose. An island in a hole is a piece of its own. A loop starts at the least of the piece's cells that touch it, at the first of that cell's corners that's on the loop.
-- `cover` gives the cells whose centers a shape's loops enclose an odd number of times. Loops may run either way, repeat their first point, and cross themselves or each other. A center within a float's rounding error of a side may go either way, but shapes that tile an area, corner to corner, share out its cells with none twice and none missed.
+- `cover` gives the cells whose centers a shape's loops enclose an odd number of times. Loops may run either way, repeat their first point, and cross themselves or each other. A center within a float's rounding error of a side may go either way, but shapes that tile an area share out its cells, with none twice and none missed.
+- Where one shape's corner lies along another's side, both must list that same point. Otherwise cells may be missed or counted twice, with no warning. So if two districts meet at m, along a third's side from a to b, give the third a, m and b.
 
 A region takes 16 bytes a cell and a small fixed amount, however far apart its cells are, and however it was made or read. Here n is the number of cells, and the times are for a million, as a disc or as one thin line, in a `stet build`. test/million.stet measures the last three rows, and rotating about a corner or an edge.
 

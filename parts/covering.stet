@@ -6,7 +6,8 @@ part of hexgrid
 
 // The cells whose centers the shape's loops enclose an odd number of times. Each loop closes from
 // its last point to its first. Shapes that tile an area share out its cells, with none twice and
-// none missed. It fails as `cell_at` does, for the first point that has no cell.
+// none missed, so long as a corner that lies along another shape's side is listed by both. It fails
+// as `cell_at` does, for the first point that has no cell.
 pub fn Plane.cover(self, shape: [List<Point>]) -> Region fails PointError {
   spec all = shape.flatten()
   spec refusal = if all.first_where(point => @refusal(point) is not none) is some(bad) {
