@@ -132,7 +132,8 @@ Sides that are much less than a cell apart cost `cover` more, though only by log
 - Two answers outgrow an Int sooner: the `spiral_index` of a vector that's longer than `max_radius`, and the `center` of a cluster, which is about `2 * radius + 1` times as far out as its position. `Cluster.has` takes any cluster.
 - A radius is from 0 to `max_radius` (1,753,413,055), beyond which an Int can't count a disc's cells. `Radius.of(n)` checks one.
 - `ring`, `disc`, `line_to`, `rectangle` and `Cluster.cells` build lists, at 16 bytes a cell. Everything else but regions takes constant time. A valid radius or line can need more memory than you have (a disc of radius 10,000 is 4.8 GB), so set a limit of your own on those that come from outside. The same goes for `grown`, and for `cover`, where three points can enclose more cells than memory holds. `outlines` needs about 100 bytes for each edge of the border.
-- `cell_at` fails with `:not_finite` for a NaN or an infinity, and with `:too_far` for a point whose q or r is beyond ±2^45, where floats get too coarse. `cover` fails the same way, for the first such point of its shape. So a region's outlines can be drawn and covered only if their corners are within that range.
+- `cell_at` fails with `:not_finite` for a NaN or an infinity, and with `:too_far` for a point whose q or r is beyond ±2^45, where floats get too coarse. `cover` fails the same way, for the first such point of its shape.
+- A region's outlines cover back to it wherever no corner is refused, and the plane's size on each axis is at least twice the gap between neighboring floats at those corners. Near 1.8e18, where floats are 256 apart, that's a size of 512. With smaller sizes, covering may give other cells, and doesn't fail for that.
 - `center`, `corner` and `outline` are only as good as an F64, and give no warning where that falls short. If cells are smaller than the gap between floats where they lie, a center may fall in another cell, so subtract a start from large values such as timestamps in nanoseconds. A point beyond an F64's range is infinite.
 - A radius out of range, a negative number of rows or columns, a place outside its cluster, a step off a line, a negative spiral index, or a cell size that's 0 or not finite is a caller's mistake. Each is checked at run time, and panics.
 

@@ -114,6 +114,47 @@ test "so does covering far ones" (seed: u64, q: Drawable, r: Drawable, orientati
   expect plane.cover(drawn(region, plane)) == region
 }
 
+// Floats are 256 apart there.
+test "outlines cover back where the size is just twice the gap between floats" {
+  plane = Plane(each(Orientation.all), 512.0, Point(1.8e18, 1.8e18))
+  region = Region(origin.disc(5)).difference(Region(origin.ring(2)))
+  expect region.count() == 79 and plane.cover(drawn(region, plane)) == region
+}
+
+test "with a smaller size, an outline may cover other cells, and doesn't fail" {
+  plane = Plane(:pointy_top, 140.0, Point(1.8e18, 0.0))
+  expect plane.cover([plane.outline(origin).list()]) == Region([])
+}
+
+// An origin's coordinate, of any magnitude, and a size of two to three times the gap between floats
+// there. The next power of two, where that gap doubles, is more than 2^45 cells away.
+fn coarse_axis(edit rng: random.Rng) -> (F64, F64) {
+  exponent = match rng.below(4) {
+    0 => -1_024 + rng.below(8)
+    1 => 1_024
+    else => -1_074 + rng.below(2_099)
+  }
+
+  start = (0.5 + 0.4 * rng.float() * F64(rng.below(2))).ldexp(exponent)
+  gap = start.nextafter(F64.infinity()) - start
+  size = gap * (2.0 + rng.float() * F64(rng.below(2)))
+  (start * F64(2 * rng.below(2) - 1), size * F64(2 * rng.below(2) - 1))
+}
+
+test "outlines cover back however coarse floats are, if the sizes allow for it" (
+  seed: u64,
+  q: Drawable,
+  r: Drawable,
+  orientation: Orientation,
+) {
+  var rng = random.new(seed)
+  ((x, x_size), (y, y_size)) = (coarse_axis(edit rng), coarse_axis(edit rng))
+  plane = Plane { orientation, x_size, y_size, origin_at: Point(x, y) }
+  near = Region(speckle(seed))
+  region = near.union(near.plus(Vector(q, r)))
+  expect plane.cover(drawn(region, plane)) == region
+}
+
 // Cuts a triangle in three at a point that's strictly inside, `depth` times over. All of the points
 // are centers or midway between two, so that sides run through centers and meet at them.
 fn split(corners: [Cell; 3], depth: Int, edit rng: random.Rng) -> List<[Cell; 3]> {
