@@ -131,7 +131,8 @@ Sides that are much less than a cell apart cost `cover` more, though only by log
 - A coordinate is any Int. As with an Int, arithmetic that overflows panics, and never wraps. That can happen on the way to an answer that would fit, so if cells come from outside, check that `q` and `r` are within ±2^60.
 - Two answers outgrow an Int sooner: the `spiral_index` of a vector that's longer than `max_radius`, and the `center` of a cluster, which is about `2 * radius + 1` times as far out as its position. `Cluster.has` takes any cluster.
 - A radius is from 0 to `max_radius` (1,753,413,055), beyond which an Int can't count a disc's cells. `Radius.of(n)` checks one.
-- `ring`, `disc`, `line_to`, `rectangle` and `Cluster.cells` build lists, at 16 bytes a cell. Everything else but regions takes constant time. A valid radius or line can need more memory than you have (a disc of radius 10,000 is 4.8 GB), so set a limit of your own on those that come from outside. The same goes for `grown`, and for `cover`, where three points can enclose more cells than memory holds. `outlines` needs about 100 bytes for each edge of the border.
+- `ring`, `disc`, `line_to`, `rectangle` and `Cluster.cells` build lists, at 16 bytes a cell. Everything else but regions takes constant time. A valid radius or line can need more memory than you have (a disc of radius 10,000 is 4.8 GB), so set a limit of your own on those that come from outside. The same goes for `grown`. `outlines` needs about 100 bytes for each edge of the border.
+- For `cover`, three points can enclose more cells than memory holds, so limit the bounding box of a shape that comes from outside. If the box around all of its points is w sizes wide and h sizes high, the shape covers at most (w + 1) × (h + 1) cells. Measure w by `x_size` and h by `y_size`, without their signs. Area is no limit: a sliver along a row of centers can cover millions of cells with less area than one.
 - `cell_at` fails with `:not_finite` for a NaN or an infinity, and with `:too_far` for a point whose q or r is beyond ±2^45, where floats get too coarse. `cover` fails the same way, for the first such point of its shape.
 - A region's outlines cover back to it wherever no corner is refused, and the plane's size on each axis is at least twice the gap between neighboring floats at those corners. Near 1.8e18, where floats are 256 apart, that's a size of 512. With smaller sizes, covering may give other cells, and doesn't fail for that.
 - `center`, `corner` and `outline` are only as good as an F64, and give no warning where that falls short. If cells are smaller than the gap between floats where they lie, a center may fall in another cell, so subtract a start from large values such as timestamps in nanoseconds. A point beyond an F64's range is infinite.
@@ -180,7 +181,7 @@ On cells and vectors whose coordinates are within ±2^60, and the edges and corn
 - Planes and compass names match the picture.
 - Which of two cells a line takes where it passes midway between them.
 - The order in which cells and vectors sort.
-- Which cells `cover` gives. So it's only tested that tiles share out their cells, and that covering a region's outlines gives it back.
+- Which cells `cover` gives. So it's only tested that tiles share out their cells, that covering a region's outlines gives it back, and that a shape covers no more than its bounding box allows.
 - That there's one outline for each piece, which outline each loop goes in, which loop is the outer one, the order of holes, and where a loop starts.
 - That `Outline.loops` lists all of an outline's loops. The proofs are about `outer` and `holes`.
 - That a region rotates and reflects about the origin when no center is given.

@@ -113,6 +113,11 @@ test "a region's turns fail if its cells would land between cells" {
   expect region.rotated_about_edge(each(-1, 1, 2, 4), origin.edge(:east)) fails :between_cells
 }
 
+test "one turn about a corner fails for a single cell, and leaves the empty region empty" {
+  expect Region([origin]).rotated_about_corner(1, origin.corner(:south_east)) fails :between_cells
+  expect Region([]).rotated_about_corner(1, origin.corner(:south_east)) == Region([])
+}
+
 test "the empty region stays empty by any turns" (cell: Cell, turns: Int) {
   expect Region([]).rotated_about_corner(turns, cell.corner(:south)) == Region([])
   expect Region([]).rotated_about_edge(turns, cell.edge(:east)) == Region([])
