@@ -21,6 +21,14 @@ test "each cell is listed by just one cluster, which is the one that dividing gi
   expect origin.disc(4 * radius + 4).all(cell => owners.has(cell))
 }
 
+test "a cluster's position can be divided again, and the cell rebuilt from both places" {
+  (cluster, place) = Cell(10, -3).divide(1)
+  expect cluster == Cluster(Cell(3, 0), 1) and place == Vector(1, 0)
+  (outer, outer_place) = cluster.position.divide(1)
+  expect outer == Cluster(Cell(1, 0), 1) and outer_place == Vector(0, 1)
+  expect Cluster(outer.cell(outer_place), 1).cell(place) == Cell(10, -3)
+}
+
 test "a large cluster lists all of its cells" {
   cluster = Cluster(Cell(-3, 5), 150)
   cells = cluster.cells()

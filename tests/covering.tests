@@ -114,6 +114,14 @@ test "so does covering far ones" (seed: u64, q: Drawable, r: Drawable, orientati
   expect plane.cover(drawn(region, plane)) == region
 }
 
+test "the outline of a cell at 2^45 is too far to cover, though its center rounds to it" {
+  plane = Plane(:flat_top, 1.0)
+  (last, inner) = (Cell(1 << 45, 0), Cell((1 << 45) - 1, 0))
+  expect plane.cell_at(plane.center(last)) == last
+  expect plane.cover([plane.outline(last).list()]) fails :too_far
+  expect plane.cover([plane.outline(inner).list()]) == Region([inner])
+}
+
 // Floats are 256 apart there.
 test "outlines cover back where the size is just twice the gap between floats" {
   plane = Plane(each(Orientation.all), 512.0, Point(1.8e18, 1.8e18))

@@ -1,4 +1,5 @@
-import hexgrid { Plane, Point, origin }
+import hexgrid { Direction, Plane, Point, origin }
+import json { Json }
 import hexgrid/flat
 
 // Degrees clockwise from the top of the screen.
@@ -19,4 +20,11 @@ test "each name points the way that it says" {
   plane = Plane(:flat_top, 1.0)
   expect bearing(plane.center(origin.neighbor(side))) == degrees
   expect bearing(plane.corner(origin.corner(tip))) == degrees + 30.0
+}
+
+data SavedShip is Json { heading: Direction }
+
+test "north for flat tops is printed and saved by its name for pointed tops" {
+  expect "{flat.north}" == "north_west"
+  expect json.encode(SavedShip { heading: flat.north }) == `{"heading":"north_west"}`
 }

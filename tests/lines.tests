@@ -9,6 +9,13 @@ expect origin.line_to(Cell(1, 1))[1] == Cell(1, 0)
 expect origin.line_to(Cell(2, -1))[1] == Cell(1, 0)
 expect origin.line_to(Cell(-1, 2))[1] == Cell(0, 1)
 
+test "a rotated line may differ from the line to its rotated end, where two cells tie" {
+  line = origin.line_to(Cell(1, 1))
+  expect line == [origin, Cell(1, 0), Cell(1, 1)]
+  expect line.map(cell => cell.rotated(3)) == [origin, Cell(-1, 0), Cell(-1, -1)]
+  expect origin.line_to(Cell(-1, -1)) == [origin, Cell(0, -1), Cell(-1, -1)]
+}
+
 // Searches for the cell whose center is nearest to a point on the line, and the greater on a tie.
 fn nearest_cell(from: Cell, to: Cell, step: Int) -> Cell? {
   length = from.distance_to(to)

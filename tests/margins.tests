@@ -8,6 +8,14 @@ test "a ring grows into a disc, which shrinks to a smaller one" {
   expect ring.shrunk(1) == Region([])
 }
 
+test "shrinking cuts a bridge between two discs, and growing doesn't bring it back" {
+  (far, bridge) = (Cell(6, 0), Cell(3, 0))
+  region = Region(origin.disc(2) + far.disc(2) + [bridge])
+  expect region.count() == 39 and region.pieces() == [region]
+  expect region.shrunk(1).pieces() == [Region(origin.disc(1)), Region(far.disc(1))]
+  expect region.shrunk(1).grown(1) == region.difference(Region([bridge]))
+}
+
 expect Region([origin, Cell(1_000_000_000_000_000, -1_000_000_000_000_000)]).grown(1).count() == 14
 expect Region([]).grown(max_radius) == Region([])
 expect Region(origin.disc(3)).shrunk(max_radius) == Region([])

@@ -1,6 +1,6 @@
 // The mistakes that README.md says are checked at run time, each just past its limit.
 import hexgrid {
-  Cell, CellSize, Cluster, Corner, Diagonal, Direction, Edge, Layout, Plane, Radius, Vector,
+  Cell, CellSize, Cluster, Corner, Diagonal, Direction, Edge, Layout, Plane, Radius, Region, Vector,
   max_radius, origin,
 }
 import json { Json }
@@ -100,4 +100,12 @@ test "the last step of a turn about a corner or an edge panics if it leaves Int'
   expect last.rotated_about_edge(6, edge) == last
   expect_panic(() => last.rotated_about_corner(4, corner) catch _ { origin })
   expect_panic(() => last.rotated_about_edge(3, edge) catch _ { origin })
+}
+
+test "a region may have the last cell, but panics if it moves or grows past it" {
+  last = Cell(Int.max_value(), 0)
+  region = Region([last])
+  expect region.has(last) and region.cells() == [last]
+  expect_panic(() => region.plus(Vector(1, 0)))
+  expect_panic(() => region.grown(1))
 }

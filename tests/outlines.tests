@@ -1,8 +1,24 @@
-import hexgrid { Cell, Corner, Diagonal, Edge, Outline, Plane, Region, Vector, origin }
+import hexgrid { Cell, Corner, Diagonal, Direction, Edge, Outline, Plane, Region, Vector, origin }
 import ./helpers { Coordinate, plain_pieces, speckle }
 
 expect Region([]).border().is_empty() and Region([]).outlines().is_empty()
 expect Region([origin]).border() == origin.edges()
+
+test "a border goes through the cells in order, and clockwise from the east around each" {
+  first = [Direction.south_east, :south_west, :west, :north_west, :north_east]
+  second = [Direction.east, :south_east, :south_west, :north_west, :north_east]
+  expect Region([Cell(1, 0), origin]).border()
+    == first.map(side => origin.edge(side)) + second.map(side => Cell(1, 0).edge(side))
+}
+
+test "any border lists each cell's bare edges in turn" (seed: u64) {
+  cells = speckle(seed).sorted()
+  bare = cells.flat_map(cell => {
+    Direction.all.filter(side => not cells.has(cell.neighbor(side))).map(side => cell.edge(side))
+  })
+
+  expect Region(cells).border() == bare
+}
 
 test "a single cell's loop is its list of corners" (q: Coordinate, r: Coordinate) {
   cell = Cell(q, r)

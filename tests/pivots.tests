@@ -1,4 +1,4 @@
-import hexgrid { Cell, Direction, Plane, Point, Region, origin }
+import hexgrid { Cell, Direction, Plane, Point, Region, TurnError, origin }
 import math { tau }
 import ./helpers { Coordinate, scatter }
 
@@ -45,6 +45,11 @@ test "turns that land between cells fail, even where the others would overflow" 
   for turns in [1, 2, 4, 5, -1, -2, Int.min_value(), Int.max_value()] {
     expect cell.rotated_about_edge(turns, origin.edge(:west)) fails :between_cells
   }
+}
+
+test "the error for landing between cells says which turns work" {
+  expect "{TurnError.between_cells}"
+    == "cells only land on cells every 2 turns about a corner, and every 3 about an edge"
 }
 
 const far = 1 << 60
