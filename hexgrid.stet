@@ -25,6 +25,8 @@ part parts/margins
 part parts/pieces
 part parts/outlines
 part parts/covering
+part parts/ruler
+part parts/sides
 part parts/strokes
 part proofs/clusters
 part proofs/planes

@@ -60,8 +60,8 @@ test "a side's strokes cut each column where the side does" (seed: u64) {
   for _ in 0..100 {
     scale = 1 + rng.below(7)
     [q0, r0, q1, r1] = List.filled_by(4, _ => rng.below(201) - 100) else panic("there are four")
-    ruler = Ruler { ..Ruler(Plane(:flat_top, 1.0), []), scale: Integer.from_int(scale) }
-    strokes = ruler.strokes_between(exact_point(q0, r0, scale), exact_point(q1, r1, scale))
+    (start, end) = (exact_point(q0, r0, scale), exact_point(q1, r1, scale))
+    strokes = strokes_between(start, end, Integer.from_int(scale))
     found = strokes.flat_map(stroke => {
       List.filled_by(stroke.last - stroke.first + 1, at => {
         Cell(stroke.first + at, stroke.cut(stroke.first + at))
