@@ -63,8 +63,8 @@ test "a side's strokes cut each column where the side does" (seed: u64) {
     (start, end) = (exact_point(q0, r0, scale), exact_point(q1, r1, scale))
     strokes = strokes_between(start, end, Integer.from_int(scale))
     found = strokes.flat_map(stroke => {
-      List.filled_by(stroke.last - stroke.first + 1, at => {
-        Cell(stroke.first + at, stroke.cut(stroke.first + at))
+      List.filled_by(stroke.last_q - stroke.first_q + 1, at => {
+        Cell(stroke.first_q + at, stroke.cut(stroke.first_q + at))
       })
     })
 
@@ -92,12 +92,13 @@ test "a floor sum adds up its terms" (count: u8, start: i16, step: i16, less_one
 // The strokes stay within a cell or so of one line, and many of them cross.
 test "dropping slivers loses no cell and adds none" (seed: u64) {
   var rng = random.new(seed), strokes = List<Stroke>()
-  (rise, spread) = (rng.below(20_000) - 10_000, 1 + rng.below(8))
+  (slope, spread) = (rng.below(20_000) - 10_000, 1 + rng.below(8))
   for _ in 0..1 + rng.below(4) {
-    (first, last) = (-100 + 25 * rng.below(2), 100 - 25 * rng.below(2))
+    (first_q, last_q) = (-100 + 25 * rng.below(2), 100 - 25 * rng.below(2))
     for _ in 0..2 {
       offset = rng.below(40 * spread)
-      strokes.push(Stroke { first, last, offset, rise: rise + rng.below(spread), run: 5_000 })
+      numerator = slope + rng.below(spread)
+      strokes.push(Stroke { first_q, last_q, offset, numerator, denominator: 5_000 })
     }
   }
 
@@ -107,8 +108,8 @@ test "dropping slivers loses no cell and adds none" (seed: u64) {
 }
 
 test "strokes that cross aren't dropped for having the same total" {
-  shallow = Stroke { first: 0, last: 20, offset: 10, rise: 5, run: 11 }
-  steep = Stroke { ..shallow, offset: 0, rise: 6 }
+  shallow = Stroke { first_q: 0, last_q: 20, offset: 10, numerator: 5, denominator: 11 }
+  steep = Stroke { ..shallow, offset: 0, numerator: 6 }
   expect shallow.cuts() == steep.cuts() and shallow.cut(1) != steep.cut(1)
   expect without_slivers([shallow, steep]).size == 2
 }

@@ -4,9 +4,9 @@
 // the region along each walk in turn, with strides that double.
 part of hexgrid
 
-// The cells of one q whose r is from `first` to `last`. Growing a thin region makes many times as
-// many cells, but hardly any more runs.
-data Run { q: Int, first: Int, last: Int } where first <= last
+// The cells of one q whose r is from `first_r` to `last_r`. Growing a thin region makes many times
+// as many cells, but hardly any more runs.
+data Run { q: Int, first_r: Int, last_r: Int } where first_r <= last_r
 
 // Every cell that's within `radius` of one of this region's.
 pub fn Region.grown(self, radius: Radius) -> Region {
@@ -14,7 +14,7 @@ pub fn Region.grown(self, radius: Radius) -> Region {
     result.has(cell) == any member in @cells() { steps_between(member, cell) <= radius }
   }
 
-  tall = @members.map(cell => Run { q: cell.q, first: cell.r - radius, last: cell.r })
+  tall = @members.map(cell => Run { q: cell.q, first_r: cell.r - radius, last_r: cell.r })
   lines = joined(tall)
   rhombuses = swept(lines, :south_west, radius)
   discs = swept(rhombuses, :east, radius)
@@ -114,7 +114,7 @@ fn moved(runs: [Run], way: Direction, stride: Int) -> List<Run> {
   }
 
   Vector { q, r } = way.vector().scaled(stride)
-  runs.map(run => Run { q: run.q + q, first: run.first + r, last: run.last + r })
+  runs.map(run => Run { q: run.q + q, first_r: run.first_r + r, last_r: run.last_r + r })
 }
 
 // The same cells, with the runs that overlap made into one.
@@ -122,12 +122,14 @@ fn joined(runs: [Run]) -> List<Run> {
   claim every site: Site { is_in_runs(site, result) == is_in_runs(site, runs) }
 
   var done = List<Run>()
-  sorted = runs.sorted_by(run => (run.q, run.first))
+  sorted = runs.sorted_by(run => (run.q, run.first_r))
   for at, run in sorted {
     invariant every site: Site { is_in_runs(site, done) == is_in_runs(site, sorted[..at]) }
 
-    if done.last() is some(open) and open.q == run.q and open.first <= run.first <= open.last {
-      done[done.size - 1] = Run { ..open, last: max(open.last, run.last) }
+    if done.last() is some(open)
+        and open.q == run.q
+        and open.first_r <= run.first_r <= open.last_r {
+      done[done.size - 1] = Run { ..open, last_r: max(open.last_r, run.last_r) }
     } else {
       done.push(run)
     }
@@ -142,7 +144,7 @@ fn region_of(runs: [Run]) -> Region {
   claim every cell: Cell { result.has(cell) == is_in_runs(cell.site(), runs) }
 
   var cells = List<Cell>()
-  cells.reserve_exact(runs.sum(run => run.last - run.first + 1))
+  cells.reserve_exact(runs.sum(run => run.last_r - run.first_r + 1))
   for at, run in runs {
     invariant every cell: Cell { cells.has(cell) == is_in_runs(cell.site(), runs[..at]) }
 
@@ -154,10 +156,10 @@ fn region_of(runs: [Run]) -> Region {
 
 fn Run.cells(self) -> List<Cell> {
   claim every cell: Cell {
-    result.has(cell) == (cell.q == @q and @first <= cell.r <= @last)
+    result.has(cell) == (cell.q == @q and @first_r <= cell.r <= @last_r)
   }
 
-  List.filled_by(@last - @first + 1, at => Cell(@q, @first + at))
+  List.filled_by(@last_r - @first_r + 1, at => Cell(@q, @first_r + at))
 }
 
 // Whether the cells include all that are within `radius` of the center.

@@ -21,14 +21,19 @@ fn Ruler.new(plane: Plane, points: [Point]) -> Ruler {
   var unit = min(last_place(origin_at), last_place(Point(x_size, y_size)))
   for point in points { unit = min(unit, last_place(point)) }
 
-  // These are `cell_at`'s formulas, multiplied by 3 * root_3 * 2^52 and by both sizes.
-  (over_root_3, third) = (Integer.from_int(3 << 52), in_units(root_3, -52))
-  (zero, two_thirds) = (Integer.from_int(0), third.mul_int(2))
+  // `cell_at` multiplies x and y by 1 / root_3, by -1/3 and by 2/3. Those are all whole numbers if
+  // 1 is written as 3 * root_3 * 2^52.
+  whole_root_3 = in_units(root_3, -52)
+  (zero, one) = (Integer.from_int(0), whole_root_3.mul_int(3))
+  (minus_third, two_thirds) = (whole_root_3.neg(), whole_root_3.mul_int(2))
+  over_root_3 = Integer.from_int(3 << 52)
   (per_x, per_y) = match orientation {
-    :pointy_top => ((over_root_3, zero), (third.neg(), two_thirds))
-    :flat_top => ((two_thirds, third.neg()), (zero, over_root_3))
+    :pointy_top => ((over_root_3, zero), (minus_third, two_thirds))
+    :flat_top => ((two_thirds, minus_third), (zero, over_root_3))
   }
 
+  // It also divides each axis by its size. Here that size goes into the scale, so each axis is
+  // multiplied by the other's.
   (width, height) = (in_units(x_size, unit), in_units(y_size, unit))
   (x_factor, y_factor) = (height.abs().mul_int(width.sign()), width.abs().mul_int(height.sign()))
   Ruler {
@@ -37,7 +42,7 @@ fn Ruler.new(plane: Plane, points: [Point]) -> Ruler {
     origin_y: in_units(origin_at.y, unit),
     per_x: (per_x.0.mul(x_factor), per_x.1.mul(x_factor)),
     per_y: (per_y.0.mul(y_factor), per_y.1.mul(y_factor)),
-    scale: third.mul_int(3).mul(width.mul(height).abs()),
+    scale: one.mul(width.mul(height).abs()),
   }
 }
 
@@ -65,7 +70,8 @@ fn quotient(dividend: Integer, divisor: Integer) -> i128 {
 }
 
 fn divided(dividend: Integer, divisor: Integer) -> big.Division {
-  dividend.div_rem_floor(divisor) else panic("no scale, run or drift that's divided by is 0")
+  dividend.div_rem_floor(divisor)
+    else panic("no scale, change in q or drift that's divided by is 0")
 }
 
 fn narrowed(number: Integer) -> i128 {

@@ -13,7 +13,7 @@ spec fn Site.after(self, count: Int, way: Direction) -> Site {
 }
 
 spec fn is_in_runs(site: Site, runs: [Run]) -> Bool {
-  any run in runs { run.q == site.q and run.first <= site.r <= run.last }
+  any run in runs { run.q == site.q and run.first_r <= site.r <= run.last_r }
 }
 
 spec fn is_reached(site: Site, runs: [Run], way: Direction, length: Int) -> Bool {
@@ -106,7 +106,9 @@ proof fn three_sweeps_make_discs(
 ) {
   require radius >= 0 and tall.size == cells.size
   require every i in 0..cells.size {
-    tall[i].q == cells[i].q and tall[i].first == cells[i].r - radius and tall[i].last == cells[i].r
+    tall[i].q == cells[i].q
+      and tall[i].first_r == cells[i].r - radius
+      and tall[i].last_r == cells[i].r
   }
 
   require every site: Site { is_in_runs(site, lines) == is_in_runs(site, tall) }
