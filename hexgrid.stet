@@ -21,6 +21,7 @@ part parts/clusters
 part parts/layouts
 part parts/planes
 part parts/regions
+part parts/runs
 part parts/margins
 part parts/pieces
 part parts/outlines

@@ -2,11 +2,10 @@
 //
 // A disc is the sum of three straight walks of its radius, a third of a circle apart. So both take
 // the region along each walk in turn, with strides that double.
+//
+// Growing works in runs, because a thin region grows to many times as many cells, but hardly any
+// more runs. Shrinking never has more cells than it started with, so it just intersects regions.
 part of hexgrid
-
-// The cells of one q whose r is from `first_r` to `last_r`. Growing a thin region makes many times
-// as many cells, but hardly any more runs.
-data Run { q: Int, first_r: Int, last_r: Int } where first_r <= last_r
 
 // Every cell that's within `radius` of one of this region's.
 pub fn Region.grown(self, radius: Radius) -> Region {
@@ -14,15 +13,16 @@ pub fn Region.grown(self, radius: Radius) -> Region {
     result.has(cell) == any member in @cells() { steps_between(member, cell) <= radius }
   }
 
-  tall = @members.map(cell => Run { q: cell.q, first_r: cell.r - radius, last_r: cell.r })
-  lines = joined(tall)
+  // The walk northwest stays in one column, so it needs no strides: a cell's whole walk is a run.
+  walks = @members.map(cell => Run { q: cell.q, first_r: cell.r - radius, last_r: cell.r })
+  lines = joined(walks)
   rhombuses = swept(lines, :south_west, radius)
   discs = swept(rhombuses, :east, radius)
   prove every cell: Cell {
     is_in_runs(cell.site(), discs)
       == any member in @members { steps_between(member, cell) <= radius }
   } by {
-    three_sweeps_make_discs(cell, @members, tall, lines, rhombuses, discs, radius)
+    three_sweeps_make_discs(cell, @members, walks, lines, rhombuses, discs, radius)
   }
 
   region_of(discs)
@@ -106,60 +106,6 @@ fn Region.trimmed(self, way: Direction, length: Radius) -> Region {
   }
 
   region
-}
-
-fn moved(runs: [Run], way: Direction, stride: Int) -> List<Run> {
-  claim every site: Site {
-    is_in_runs(site, result) == is_in_runs(site.after(-stride, way), runs)
-  }
-
-  Vector { q, r } = way.vector().scaled(stride)
-  runs.map(run => Run { q: run.q + q, first_r: run.first_r + r, last_r: run.last_r + r })
-}
-
-// The same cells, with the runs that overlap made into one.
-fn joined(runs: [Run]) -> List<Run> {
-  claim every site: Site { is_in_runs(site, result) == is_in_runs(site, runs) }
-
-  var done = List<Run>()
-  sorted = runs.sorted_by(run => (run.q, run.first_r))
-  for at, run in sorted {
-    invariant every site: Site { is_in_runs(site, done) == is_in_runs(site, sorted[..at]) }
-
-    if done.last() is some(open)
-        and open.q == run.q
-        and open.first_r <= run.first_r <= open.last_r {
-      done[done.size - 1] = Run { ..open, last_r: max(open.last_r, run.last_r) }
-    } else {
-      done.push(run)
-    }
-  }
-
-  done
-}
-
-// The runs don't overlap, so the list can be made at its final size. Fitting it afterward would
-// need twice the memory.
-fn region_of(runs: [Run]) -> Region {
-  claim every cell: Cell { result.has(cell) == is_in_runs(cell.site(), runs) }
-
-  var cells = List<Cell>()
-  cells.reserve_exact(runs.sum(run => run.last_r - run.first_r + 1))
-  for at, run in runs {
-    invariant every cell: Cell { cells.has(cell) == is_in_runs(cell.site(), runs[..at]) }
-
-    cells.append(run.cells())
-  }
-
-  Region { members: ascending(cells) }
-}
-
-fn Run.cells(self) -> List<Cell> {
-  claim every cell: Cell {
-    result.has(cell) == (cell.q == @q and @first_r <= cell.r <= @last_r)
-  }
-
-  List.filled_by(@last_r - @first_r + 1, at => Cell(@q, @first_r + at))
 }
 
 // Whether the cells include all that are within `radius` of the center.

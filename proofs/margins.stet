@@ -12,10 +12,6 @@ spec fn Site.after(self, count: Int, way: Direction) -> Site {
   }
 }
 
-spec fn is_in_runs(site: Site, runs: [Run]) -> Bool {
-  any run in runs { run.q == site.q and run.first_r <= site.r <= run.last_r }
-}
-
 spec fn is_reached(site: Site, runs: [Run], way: Direction, length: Int) -> Bool {
   any count in 0..length + 1 { is_in_runs(site.after(-count, way), runs) }
 }
@@ -98,20 +94,20 @@ spec fn south_west_part(q: Int, r: Int) -> Int { max(0, max(-q, r)) }
 proof fn three_sweeps_make_discs(
   cell: Cell,
   cells: [Cell],
-  tall: [Run],
+  walks: [Run],
   lines: [Run],
   rhombuses: [Run],
   discs: [Run],
   radius: Int,
 ) {
-  require radius >= 0 and tall.size == cells.size
+  require radius >= 0 and walks.size == cells.size
   require every i in 0..cells.size {
-    tall[i].q == cells[i].q
-      and tall[i].first_r == cells[i].r - radius
-      and tall[i].last_r == cells[i].r
+    walks[i].q == cells[i].q
+      and walks[i].first_r == cells[i].r - radius
+      and walks[i].last_r == cells[i].r
   }
 
-  require every site: Site { is_in_runs(site, lines) == is_in_runs(site, tall) }
+  require every site: Site { is_in_runs(site, lines) == is_in_runs(site, walks) }
   require is_swept(lines, rhombuses, :south_west, radius)
     and is_swept(rhombuses, discs, :east, radius)
 
@@ -124,7 +120,7 @@ proof fn three_sweeps_make_discs(
     south_west = south_west_part(cell.q - cells[i].q, cell.r - cells[i].r)
     east = cell.q - cells[i].q + south_west
     turn = cell.site().after(-east, :east)
-    prove is_in_runs(turn.after(-south_west, :south_west), tall)
+    prove is_in_runs(turn.after(-south_west, :south_west), walks)
   }
 }
 

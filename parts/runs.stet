@@ -1,0 +1,66 @@
+// Many cells, written as stretches of columns. Growing and covering both work in these, and only
+// list the cells at the end.
+part of hexgrid
+
+// The cells of one q whose r is from `first_r` to `last_r`.
+data Run { q: Int, first_r: Int, last_r: Int } where first_r <= last_r
+
+// The runs, each moved by `stride` steps this way.
+fn moved(runs: [Run], way: Direction, stride: Int) -> List<Run> {
+  claim every site: Site {
+    is_in_runs(site, result) == is_in_runs(site.after(-stride, way), runs)
+  }
+
+  Vector { q, r } = way.vector().scaled(stride)
+  runs.map(run => Run { q: run.q + q, first_r: run.first_r + r, last_r: run.last_r + r })
+}
+
+// The same cells, with the runs that overlap made into one.
+fn joined(runs: [Run]) -> List<Run> {
+  claim every site: Site { is_in_runs(site, result) == is_in_runs(site, runs) }
+
+  var done = List<Run>()
+  sorted = runs.sorted_by(run => (run.q, run.first_r))
+  for at, run in sorted {
+    invariant every site: Site { is_in_runs(site, done) == is_in_runs(site, sorted[..at]) }
+
+    if done.last() is some(open)
+        and open.q == run.q
+        and open.first_r <= run.first_r <= open.last_r {
+      done[done.size - 1] = Run { ..open, last_r: max(open.last_r, run.last_r) }
+    } else {
+      done.push(run)
+    }
+  }
+
+  done
+}
+
+// The runs don't overlap, so the list can be made at its final size. Fitting it afterward would
+// need twice the memory.
+fn region_of(runs: [Run]) -> Region {
+  claim every cell: Cell { result.has(cell) == is_in_runs(cell.site(), runs) }
+
+  var cells = List<Cell>()
+  cells.reserve_exact(runs.sum(run => run.last_r - run.first_r + 1))
+  for at, run in runs {
+    invariant every cell: Cell { cells.has(cell) == is_in_runs(cell.site(), runs[..at]) }
+
+    cells.append(run.cells())
+  }
+
+  Region { members: ascending(cells) }
+}
+
+fn Run.cells(self) -> List<Cell> {
+  claim every cell: Cell {
+    result.has(cell) == (cell.q == @q and @first_r <= cell.r <= @last_r)
+  }
+
+  List.filled_by(@last_r - @first_r + 1, at => Cell(@q, @first_r + at))
+}
+
+// Whether one of the runs has this site, for claims.
+spec fn is_in_runs(site: Site, runs: [Run]) -> Bool {
+  any run in runs { run.q == site.q and run.first_r <= site.r <= run.last_r }
+}
