@@ -54,6 +54,12 @@ test "a region has room for just its cells, however it was made" (seed: u64, tur
   for piece in take region.pieces() { expect spare_room(piece) == 0 }
 }
 
+test "runs that overlap make a region with each cell once, and no spare room" {
+  runs = [Run { q: 0, first_r: 2, last_r: 9 }, Run { q: 0, first_r: 0, last_r: 7 }]
+  expect Region.of_runs(runs).cells() == origin.line_to(Cell(0, 9))
+  expect spare_room(Region.of_runs(runs)) == 0
+}
+
 // The tests below use small whole numbers, where exact ties are common.
 test "a side's strokes cut each column where the side does" (seed: u64) {
   var rng = random.new(seed)

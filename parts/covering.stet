@@ -43,7 +43,7 @@ pub fn Plane.cover(self, shape: [List<Point>]) -> Region fails PointError {
     }
   }
 
-  region_of(enclosed_runs(strokes))
+  Region.of_runs(enclosed_runs(strokes))
 }
 
 // Why a point has no cell, for claims.

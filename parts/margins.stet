@@ -25,7 +25,7 @@ pub fn Region.grown(self, radius: Radius) -> Region {
     three_sweeps_make_discs(cell, @members, walks, lines, rhombuses, discs, radius)
   }
 
-  region_of(discs)
+  Region.of_runs(discs)
 }
 
 // The cells whose whole disc of this radius is in the region.

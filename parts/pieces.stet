@@ -32,6 +32,7 @@ pub fn Region.pieces(self) -> List<Region> {
     }
 
     if not unseen.has(start) { continue }
+    spec unseen_before = unseen
     found = flood(start, edit unseen)
     spec in_order = found
     piece = Region(found)
@@ -39,7 +40,10 @@ pub fn Region.pieces(self) -> List<Region> {
     prove piece.members.has(start)
     prove piece.members[0] == start
     prove is_apart_from(piece.members, unseen)
-    prove every other in pieces { are_apart(other.members, piece.members) }
+    prove every other in pieces { are_apart(other.members, piece.members) } by {
+      apart_from_a_subset(other.members, piece.members, unseen_before)
+    }
+
     pieces.push(piece)
   }
 

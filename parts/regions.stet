@@ -2,7 +2,7 @@
 part of hexgrid
 
 // A finite set of cells, possibly empty. It has only one form, so `==` compares its cells.
-// Its list has no spare room: it's either made at its final size, or `fitted`.
+// Only `Region.of_ascending` builds one from its field, so its list never has spare room.
 pub type Region { members: List<Cell> }
   claim is_ascending(@members)
 
@@ -20,7 +20,18 @@ pub Region is StandIn {
 pub fn Region.new(take cells: List<Cell>) -> Region {
   claim every cell: Cell { result.cells().has(cell) == (old cells).has(cell) }
 
-  Region { members: fitted(ascending(cells)) }
+  Region.of_ascending(ascending(cells))
+}
+
+// The region of cells that are already in order. Dropping their list's spare room copies it, even
+// if it has none. So a caller that knows the list's capacity passes it, and a full list is kept.
+fn Region.of_ascending(take cells: List<Cell>, capacity: Int? = none) -> Region {
+  proved require is_ascending(cells)
+
+  claim result.members == old cells
+
+  if capacity != cells.size { cells.shrink_to_fit() }
+  Region { members: cells }
 }
 
 // Sorts the cells and drops their repeats.
@@ -30,14 +41,6 @@ fn ascending(take cells: List<Cell>) -> List<Cell> {
 
   cells.sort()
   cells.dedup()
-  cells
-}
-
-// Moves the cells to a list that has no spare room.
-fn fitted(take cells: List<Cell>) -> List<Cell> {
-  claim result == old cells
-
-  cells.shrink_to_fit()
   cells
 }
 
@@ -69,26 +72,26 @@ pub fn Region.union(self, other: Region) -> Region {
 pub fn Region.intersection(self, other: Region) -> Region {
   claim every cell: Cell { result.has(cell) == (@has(cell) and other.has(cell)) }
 
-  Region { members: fitted(@members.filter(cell => other.has(cell))) }
+  Region.of_ascending(@members.filter(cell => other.has(cell)))
 }
 
 // The cells of this region that the other doesn't have.
 pub fn Region.difference(self, other: Region) -> Region {
   claim every cell: Cell { result.has(cell) == (@has(cell) and not other.has(cell)) }
 
-  Region { members: fitted(@members.filter(cell => not other.has(cell))) }
+  Region.of_ascending(@members.filter(cell => not other.has(cell)))
 }
 
 pub fn Region.plus(self, vector: Vector) -> Region {
   claim result.cells() == @cells().map(cell => cell.plus(vector))
 
-  Region { members: @members.map(cell => cell.plus(vector)) }
+  Region.of_ascending(@members.map(cell => cell.plus(vector)), capacity: @count())
 }
 
 pub fn Region.minus(self, vector: Vector) -> Region {
   claim result.cells() == @cells().map(cell => cell.minus(vector))
 
-  Region { members: @members.map(cell => cell.minus(vector)) }
+  Region.of_ascending(@members.map(cell => cell.minus(vector)), capacity: @count())
 }
 
 // Rotates clockwise around `center`, by 60 degrees for each turn.

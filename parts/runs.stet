@@ -36,20 +36,21 @@ fn joined(runs: [Run]) -> List<Run> {
   done
 }
 
-// The runs don't overlap, so the list can be made at its final size. Fitting it afterward would
-// need twice the memory.
-fn region_of(runs: [Run]) -> Region {
+// The region of the runs' cells. The runs may be in any order, and may overlap.
+fn Region.of_runs(runs: [Run]) -> Region {
   claim every cell: Cell { result.has(cell) == is_in_runs(cell.site(), runs) }
 
+  // Runs that don't overlap fill this exactly. A list that had to be copied would double the peak.
+  capacity = runs.sum(run => run.last_r - run.first_r + 1)
   var cells = List<Cell>()
-  cells.reserve_exact(runs.sum(run => run.last_r - run.first_r + 1))
+  cells.reserve_exact(capacity)
   for at, run in runs {
     invariant every cell: Cell { cells.has(cell) == is_in_runs(cell.site(), runs[..at]) }
 
     cells.append(run.cells())
   }
 
-  Region { members: ascending(cells) }
+  Region.of_ascending(ascending(cells), capacity)
 }
 
 fn Run.cells(self) -> List<Cell> {

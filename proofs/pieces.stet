@@ -9,6 +9,12 @@ spec fn is_apart_from(cells: [Cell], others: Set<Cell>) -> Bool {
   }
 }
 
+proof fn apart_from_a_subset(cells: [Cell], subset: [Cell], others: Set<Cell>) {
+  require is_apart_from(cells, others) and every cell in subset { others.has(cell) }
+
+  claim are_apart(cells, subset)
+}
+
 // Whether each cell but the first touches an earlier one.
 spec fn is_spreading(cells: [Cell]) -> Bool {
   every i in 1..cells.size { touches_earlier(cells, i) }
