@@ -14,7 +14,6 @@ part parts/cells
 part parts/symmetry
 part parts/borders
 part parts/pivots
-part parts/spots
 part parts/rings
 part parts/lines
 part parts/clusters
@@ -29,6 +28,7 @@ part parts/covering
 part parts/ruler
 part parts/sides
 part parts/strokes
+part parts/vocabulary
 part proofs/clusters
 part proofs/planes
 part proofs/margins

@@ -43,6 +43,3 @@ pub fn Cell.neighbors(self) -> [Cell; 6] {
 fn map_six<From, To: Plain>(items: [From; 6], f: fn(From) -> To) -> [To; 6] {
   [f(items[0]), f(items[1]), f(items[2]), f(items[3]), f(items[4]), f(items[5])]
 }
-
-// The distance between two cells, for claims.
-pub spec fn steps_between(from: Cell, to: Cell) -> Int { steps(to.q - from.q, to.r - from.r) }

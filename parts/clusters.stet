@@ -87,7 +87,8 @@ fn Cluster.wide_center(self) -> (i128, i128) {
   (i * (2 * @radius + 1) + j * @radius, j * (@radius + 1) - i * @radius)
 }
 
-// The claims above are written in terms of these definitions.
+// The public functions' claims are written in these definitions and those of vocabulary.stet. The
+// ones that only helpers and proof steps use are in proofs/clusters.stet.
 
 // Whether a cell is within a cluster's radius of its center, and `place` leads there from it.
 pub spec fn is_placed(cell: Cell, cluster: Cluster, place: Vector) -> Bool {

@@ -88,7 +88,7 @@ fn Region.trimmed(self, way: Direction, length: Radius) -> Region {
     behind = region.minus(way.vector().scaled(stride))
     region = region.intersection(behind)
     prove every site: Site {
-      is_among(site, behind.members) == is_among(site.after(stride, way), before.members)
+      is_among(site, behind.members) == is_among(site.stepped(stride, way), before.members)
     }
 
     prove every site: Site {

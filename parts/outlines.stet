@@ -219,16 +219,30 @@ fn loop_from(start: Corner, edit onward: Map<Corner, Corner>) -> List<Corner> {
   corners
 }
 
-// The claims above are written in terms of these definitions.
-
-internal spec fn has_center(cells: [Cell], spot: Spot) -> Bool {
-  opaque
-  any cell in cells { cell.spot() == spot }
-}
+// The public functions' claims are written in these definitions and those of vocabulary.stet. The
+// ones that only helpers and proof steps use are in proofs/outlines.stet.
 
 // Whether exactly one of the edge's two cells is among these.
 internal spec fn is_border(cells: [Cell], edge: Edge) -> Bool {
   has_center(cells, edge.cell.spot()) != has_center(cells, edge.cell.spot().across(edge.spot()))
+}
+
+// Whether none of the cells is beyond this side of `cell`.
+spec fn is_bare(cells: [Cell], cell: Cell, side: Direction) -> Bool {
+  not has_center(cells, cell.spot().across(edge_position(cell, side)))
+}
+
+// Whether `edges` has each side of the cells in `of` that has none of `cells` beyond it.
+//
+// An edge at the end of Int's range may have no name, so this says more than a claim on every Edge.
+spec fn names_bare_sides(edges: [Edge], of: [Cell], cells: [Cell]) -> Bool {
+  every cell in of {
+    every side: Direction {
+      if is_bare(cells, cell, side) {
+        any edge in edges { edge.spot() == edge_position(cell, side) }
+      }
+    }
+  }
 }
 
 internal spec fn is_step_along(from: Corner, to: Corner, edge: Edge) -> Bool {
@@ -245,19 +259,20 @@ internal spec fn is_step_around(cells: [Cell], from: Corner, to: Corner) -> Bool
 
 internal spec fn is_loop_around(cells: [Cell], corners: [Corner]) -> Bool {
   corners.size > 0 and every i in 0..corners.size {
-    is_step_around(cells, corners[i], corners[after(i, corners.size)])
+    is_step_around(cells, corners[i], corners[next_index(i, corners.size)])
       and every j in 0..i { corners[j] != corners[i] }
   }
 }
 
 // The index that follows another in a loop.
-internal spec fn after(index: Int, size: Int) -> Int {
+internal spec fn next_index(index: Int, size: Int) -> Int {
   if index + 1 < size { index + 1 } else { 0 }
 }
 
 internal spec fn times_along(corners: [Corner], edge: Edge) -> Int {
   range_list(0, corners.size).count(
-    i => 0 <= i < corners.size and is_step_along(corners[i], corners[after(i, corners.size)], edge)
+    i => 0 <= i < corners.size
+      and is_step_along(corners[i], corners[next_index(i, corners.size)], edge)
   )
 }
 

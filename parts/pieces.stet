@@ -85,7 +85,7 @@ fn flood(start: Cell, edit unseen: Set<Cell>) -> List<Cell> {
 
       invariant every cell: Cell {
         if unseen.has(cell) {
-          every i in 0..at { cell.site() != here.site().after(1, Direction.all[i]) }
+          every i in 0..at { cell.site() != here.site().stepped(1, Direction.all[i]) }
         }
       }
 
@@ -106,7 +106,8 @@ fn flood(start: Cell, edit unseen: Set<Cell>) -> List<Cell> {
   found
 }
 
-// The claims above are written in terms of these definitions.
+// The public functions' claims are written in these definitions and those of vocabulary.stet. The
+// ones that only helpers and proof steps use are in proofs/pieces.stet.
 
 pub spec data Walk { cells: List<Cell> }
 

@@ -135,12 +135,3 @@ pub spec fn is_ascending(cells: [Cell]) -> Bool {
     every j in 0..i { cells[j] < cells[i] }
   }
 }
-
-// A cell's coordinates with no limit on their size, for claims.
-pub spec data Site { q: Int, r: Int }
-
-pub spec fn is_among(site: Site, cells: [Cell]) -> Bool {
-  any cell in cells { cell.q == site.q and cell.r == site.r }
-}
-
-pub spec fn Cell.site(self) -> Site { Site { q: @q, r: @r } }

@@ -117,7 +117,7 @@ fn ring_index(radius: Int, vector: Vector) -> Int {
   if q == radius { 6 * radius + r } else { 4 * radius + q }
 }
 
-// The claims above are written in terms of these definitions.
+// The claims above are written in these definitions and those of vocabulary.stet.
 
 // How many cells come before a displacement in the spiral.
 pub spec fn spiral_position(q: Int, r: Int) -> Int {

@@ -8,7 +8,7 @@ data Run { q: Int, first_r: Int, last_r: Int } where first_r <= last_r
 // The runs, each moved by `stride` steps this way.
 fn moved(runs: [Run], way: Direction, stride: Int) -> List<Run> {
   claim every site: Site {
-    is_in_runs(site, result) == is_in_runs(site.after(-stride, way), runs)
+    is_in_runs(site, result) == is_in_runs(site.stepped(-stride, way), runs)
   }
 
   Vector { q, r } = way.vector().scaled(stride)

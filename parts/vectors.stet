@@ -51,6 +51,3 @@ pub fn Vector.length(self) -> Int {
 
   max(max(@q.abs(), @r.abs()), @s().abs())
 }
-
-// A displacement's length, for claims. Each step changes two of the three cube coordinates by 1.
-pub spec fn steps(q: Int, r: Int) -> Int { (max(q, -q) + max(r, -r) + max(q + r, -q - r)) / 2 }

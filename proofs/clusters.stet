@@ -2,15 +2,18 @@
 part of hexgrid
 
 // How far a cell is across one family of stripes, in units of which a stripe is `width` wide.
-spec fn across(along: Int, next: Int, radius: Int) -> Int { along * (3 * radius + 2) + next }
+spec fn stripe_coordinate(along: Int, next: Int, radius: Int) -> Int {
+  along * (3 * radius + 2) + next
+}
+
 spec fn width(radius: Int) -> Int { 3 * radius * (radius + 1) + 1 }
 
 spec fn is_in_stripe(along: Int, next: Int, radius: Int, number: Int) -> Bool {
-  0 <= across(along, next, radius) - number * width(radius) < width(radius)
+  0 <= stripe_coordinate(along, next, radius) - number * width(radius) < width(radius)
 }
 
 spec fn is_near_line(along: Int, next: Int, radius: Int) -> Bool {
-  -width(radius) <= across(along, next, radius) <= width(radius)
+  -width(radius) <= stripe_coordinate(along, next, radius) <= width(radius)
 }
 
 proof fn stripes_find_the_cluster(
@@ -61,8 +64,8 @@ proof fn beside_line(
   line: Int,
 ) {
   require is_in_stripe(along, next, radius, number) and (number == line or number == line - 1)
-  require across(place_along, place_next, radius)
-    == across(along, next, radius) - line * width(radius)
+  require stripe_coordinate(place_along, place_next, radius)
+    == stripe_coordinate(along, next, radius) - line * width(radius)
 
   claim is_near_line(place_along, place_next, radius)
 }

@@ -1,19 +1,8 @@
 // Why three straight walks make a disc, and why their strides can double.
 part of hexgrid
 
-spec fn Site.after(self, count: Int, way: Direction) -> Site {
-  match way {
-    :east => Site { q: @q + count, r: @r }
-    :south_east => Site { q: @q, r: @r + count }
-    :south_west => Site { q: @q - count, r: @r + count }
-    :west => Site { q: @q - count, r: @r }
-    :north_west => Site { q: @q, r: @r - count }
-    :north_east => Site { q: @q + count, r: @r - count }
-  }
-}
-
 spec fn is_reached(site: Site, runs: [Run], way: Direction, length: Int) -> Bool {
-  any count in 0..length + 1 { is_in_runs(site.after(-count, way), runs) }
+  any count in 0..length + 1 { is_in_runs(site.stepped(-count, way), runs) }
 }
 
 spec fn is_swept(start: [Run], runs: [Run], way: Direction, length: Int) -> Bool {
@@ -23,37 +12,37 @@ spec fn is_swept(start: [Run], runs: [Run], way: Direction, length: Int) -> Bool
 }
 
 spec fn has_walk(cells: [Cell], site: Site, way: Direction, length: Int) -> Bool {
-  every count in 0..length + 1 { is_among(site.after(count, way), cells) }
+  every count in 0..length + 1 { is_among(site.stepped(count, way), cells) }
 }
 
 spec fn is_trimmed(start: [Cell], cells: [Cell], way: Direction, length: Int) -> Bool {
   every site: Site { is_among(site, cells) == has_walk(start, site, way, length) }
 }
 
-proof fn no_steps(site: Site, way: Direction) { claim site.after(0, way) == site }
+proof fn no_steps(site: Site, way: Direction) { claim site.stepped(0, way) == site }
 
 proof fn reached_in(count: Int, site: Site, runs: [Run], way: Direction, length: Int) {
-  claim if 0 <= count <= length and is_in_runs(site.after(-count, way), runs) {
+  claim if 0 <= count <= length and is_in_runs(site.stepped(-count, way), runs) {
     is_reached(site, runs, way, length)
   }
 }
 
 proof fn walked_in(count: Int, cells: [Cell], site: Site, way: Direction, length: Int) {
   claim if 0 <= count <= length and has_walk(cells, site, way, length) {
-    is_among(site.after(count, way), cells)
+    is_among(site.stepped(count, way), cells)
   }
 }
 
 proof fn reaches_add_up(site: Site, runs: [Run], way: Direction, reach: Int, stride: Int) {
   require reach >= 0 and 0 <= stride <= reach + 1
 
-  spec back = site.after(-stride, way)
+  spec back = site.stepped(-stride, way)
 
   claim is_reached(site, runs, way, reach + stride)
     == (is_reached(site, runs, way, reach) or is_reached(back, runs, way, reach))
 
   prove every count in 0..reach + stride + 1 {
-    if is_in_runs(site.after(-count, way), runs) {
+    if is_in_runs(site.stepped(-count, way), runs) {
       is_reached(site, runs, way, reach) or is_reached(back, runs, way, reach)
     }
   } by {
@@ -61,7 +50,7 @@ proof fn reaches_add_up(site: Site, runs: [Run], way: Direction, reach: Int, str
   }
 
   prove every count in 0..reach + 1 {
-    if is_in_runs(back.after(-count, way), runs) { is_reached(site, runs, way, reach + stride) }
+    if is_in_runs(back.stepped(-count, way), runs) { is_reached(site, runs, way, reach + stride) }
   } by {
     reached_in(count + stride, site, runs, way, reach + stride)
   }
@@ -70,19 +59,19 @@ proof fn reaches_add_up(site: Site, runs: [Run], way: Direction, reach: Int, str
 proof fn walks_add_up(cells: [Cell], site: Site, way: Direction, reach: Int, stride: Int) {
   require reach >= 0 and 0 <= stride <= reach + 1
 
-  spec ahead = site.after(stride, way)
+  spec ahead = site.stepped(stride, way)
 
   claim has_walk(cells, site, way, reach + stride)
     == (has_walk(cells, site, way, reach) and has_walk(cells, ahead, way, reach))
 
   prove every count in 0..reach + stride + 1 {
     if has_walk(cells, site, way, reach) and has_walk(cells, ahead, way, reach) {
-      is_among(site.after(count, way), cells)
+      is_among(site.stepped(count, way), cells)
     }
   }
 
   prove every count in 0..reach + 1 {
-    if has_walk(cells, site, way, reach + stride) { is_among(ahead.after(count, way), cells) }
+    if has_walk(cells, site, way, reach + stride) { is_among(ahead.stepped(count, way), cells) }
   } by {
     walked_in(count + stride, cells, site, way, reach + stride)
   }
@@ -119,8 +108,8 @@ proof fn three_sweeps_make_discs(
   } by {
     south_west = south_west_part(cell.q - cells[i].q, cell.r - cells[i].r)
     east = cell.q - cells[i].q + south_west
-    turn = cell.site().after(-east, :east)
-    prove is_in_runs(turn.after(-south_west, :south_west), walks)
+    turn = cell.site().stepped(-east, :east)
+    prove is_in_runs(turn.stepped(-south_west, :south_west), walks)
   }
 }
 
@@ -144,11 +133,11 @@ proof fn three_trims_test_discs(
     } by {
       south_west = south_west_part(site.q - center.q, site.r - center.r)
       east = site.q - center.q + south_west
-      turn = center.after(east, :east)
+      turn = center.stepped(east, :east)
       walked_in(
         south_west - site.r + center.r,
         cells,
-        turn.after(south_west, :south_west),
+        turn.stepped(south_west, :south_west),
         :north_west,
         radius,
       )

@@ -11,10 +11,6 @@ spec fn is_beside(edge: Edge, cells: [Cell]) -> Bool {
   has_center(cells, edge.cell.spot()) or has_center(cells, edge.cell.spot().across(edge.spot()))
 }
 
-spec fn is_bare(cells: [Cell], cell: Cell, side: Direction) -> Bool {
-  not has_center(cells, cell.spot().across(edge_position(cell, side)))
-}
-
 // The position of an edge among the cell's sides, or 6 if it's not one of them.
 spec fn side_index(cell: Cell, edge: Edge) -> Int {
   if edge.cell == cell { return Int(edge.side) }
@@ -23,17 +19,6 @@ spec fn side_index(cell: Cell, edge: Edge) -> Int {
 
 spec fn is_bare_side(cells: [Cell], cell: Cell, edge: Edge) -> Bool {
   side_index(cell, edge) < 6 and not has_center(cells, cell.spot().across(edge.spot()))
-}
-
-// An edge at the end of Int's range may have no name, so this says more than a claim on every Edge.
-spec fn names_bare_sides(edges: [Edge], of: [Cell], cells: [Cell]) -> Bool {
-  every cell in of {
-    every side: Direction {
-      if is_bare(cells, cell, side) {
-        any edge in edges { edge.spot() == edge_position(cell, side) }
-      }
-    }
-  }
 }
 
 proof fn one_more_cell(cells: [Cell], at: Int, edge: Edge) {
@@ -150,7 +135,7 @@ proof fn goes_on_around(
 
   claim onward.has(corner)
 
-  side = Direction.all[after(tip_index(cell, corner), 6)]
+  side = Direction.all[next_index(tip_index(cell, corner), 6)]
   prove edge_position(cell, side).is_midway(corner.spot(), corner.spot().turned(cell.spot()))
   prove every edge in edges {
     if edge.spot() == edge_position(cell, side) { onward.has(corner) }
@@ -188,7 +173,7 @@ spec fn is_part_of(rest: Map<Corner, Corner>, all: Map<Corner, Corner>) -> Bool 
 
 spec fn follows(corners: [Corner], onward: Map<Corner, Corner>) -> Bool {
   corners.size > 0 and every i in 0..corners.size {
-    onward.get(corners[i]) == corners[after(i, corners.size)]
+    onward.get(corners[i]) == corners[next_index(i, corners.size)]
       and every j in 0..i { corners[j] != corners[i] }
   }
 }

@@ -1,9 +1,42 @@
-// Where cells, edges and corners lie, for claims. It doesn't depend on which cell names an edge or
-// a corner, and no code that runs uses it.
+// The words that the claims of several topics share. No code that runs uses them.
+//
+// There are three ways to say that a cell is among some cells. Use the first that fits.
+// - `cells.has(cell)`, for a Cell that's in hand.
+// - `is_among(site, cells)`, for a cell that's some steps from another. It may be beyond Int's
+//   range, where no Cell can stand for it.
+// - `has_center(cells, spot)`, for a cell that's found from an edge or a corner. The spot may also
+//   be between cells.
 part of hexgrid
 
+// A displacement's length. Each step changes two of the three cube coordinates by 1.
+pub spec fn steps(q: Int, r: Int) -> Int { (max(q, -q) + max(r, -r) + max(q + r, -q - r)) / 2 }
+
+// The distance between two cells.
+pub spec fn steps_between(from: Cell, to: Cell) -> Int { steps(to.q - from.q, to.r - from.r) }
+
+// A cell's coordinates, with no limit on their size.
+pub spec data Site { q: Int, r: Int }
+
+pub spec fn Cell.site(self) -> Site { Site { q: @q, r: @r } }
+
+pub spec fn is_among(site: Site, cells: [Cell]) -> Bool {
+  any cell in cells { cell.q == site.q and cell.r == site.r }
+}
+
+// The site that's `count` steps this way.
+spec fn Site.stepped(self, count: Int, way: Direction) -> Site {
+  match way {
+    :east => Site { q: @q + count, r: @r }
+    :south_east => Site { q: @q, r: @r + count }
+    :south_west => Site { q: @q - count, r: @r + count }
+    :west => Site { q: @q - count, r: @r }
+    :north_west => Site { q: @q, r: @r - count }
+    :north_east => Site { q: @q + count, r: @r - count }
+  }
+}
+
 // Axial coordinates in sixths of a step, in which the center of a cell, the middle of an edge and a
-// corner are all whole numbers.
+// corner are all whole numbers. A spot doesn't depend on which cell names an edge or a corner.
 internal spec data Spot { q: Int, r: Int }
 
 // The gap between the ends of an edge, and between a cell's center and its corners.
@@ -32,6 +65,11 @@ internal spec fn Corner.spot(self) -> Spot { corner_position(@cell, @tip) }
 
 // Whether this is the center of a cell.
 internal spec fn Spot.is_center(self) -> Bool { @q % 6 == 0 and @r % 6 == 0 }
+
+internal spec fn has_center(cells: [Cell], spot: Spot) -> Bool {
+  opaque
+  any cell in cells { cell.spot() == spot }
+}
 
 internal spec fn Spot.gap(self, other: Spot) -> Int { steps(other.q - @q, other.r - @r) }
 
@@ -63,6 +101,7 @@ internal spec fn Spot.rotated(self, turns: Int, center: Spot) -> Spot {
   }
 }
 
+// The spot that's as far from `center` on its other side.
 spec fn Spot.across(self, center: Spot) -> Spot {
   Spot { q: 2 * center.q - @q, r: 2 * center.r - @r }
 }
