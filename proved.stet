@@ -5,6 +5,8 @@ import ./hexgrid {
   steps_between,
 }
 
+part laws/overflow
+
 // A claim's own arithmetic is exact, so these rule out wrapping and clamping.
 pub proof fn vector_arithmetic_is_exact(a: Vector, b: Vector, factor: Int) {
   claim a.plus(b).q == a.q + b.q and a.plus(b).r == a.r + b.r
@@ -204,165 +206,16 @@ pub proof fn just_one_cluster_has_a_cell(cell: Cell, radius: Radius, position: C
   claim Cluster(position, radius).has(cell) == (position == home.position)
 }
 
+pub proof fn a_cluster_and_place_give_the_cell_back(cell: Cell, radius: Radius) {
+  spec found = cell.divide(radius)
+
+  claim found.0.cell(found.1) == cell
+}
+
 pub proof fn regions_with_the_same_cells_are_equal(a: Region, b: Region) {
   require every cell: Cell { a.has(cell) == b.has(cell) }
 
   claim a == b
 
   same_members_sorted(a.cells(), b.cells(), (first, second) => first < second)
-}
-
-// The laws above are about calls that return. The functions below show that such calls do, for
-// cells whose coordinates are in this range.
-spec fn is_in_safe_range(cell: Cell) -> Bool {
-  -(1 << 60) <= cell.q <= 1 << 60 and -(1 << 60) <= cell.r <= 1 << 60
-}
-
-pub fn sums_never_overflow(
-  cell: Cell,
-  edge: Edge,
-  corner: Corner,
-  a: Vector,
-  b: Vector,
-  factor: Int,
-) {
-  proved require is_in_safe_range(cell)
-  proved require is_in_safe_range(edge.cell) and is_in_safe_range(corner.cell)
-  proved require is_in_safe_range(Cell(a.q, a.r)) and is_in_safe_range(Cell(b.q, b.r))
-  proved require Int.min_value() <= a.q * factor <= Int.max_value()
-  proved require Int.min_value() <= a.r * factor <= Int.max_value()
-
-  claim never panics
-
-  _ = (a.plus(b), a.minus(b), a.scaled(factor), a.opposite(), a.length(), a.s())
-  _ = (cell.plus(a), cell.minus(a), cell.s(), edge.plus(a), corner.plus(a))
-}
-
-pub fn moves_never_overflow(cell: Cell, vector: Vector, center: Cell, turns: Int, mirror: Mirror) {
-  proved require is_in_safe_range(cell) and is_in_safe_range(center)
-  proved require is_in_safe_range(Cell(vector.q, vector.r))
-
-  claim never panics
-
-  _ = cell.distance_to(center)
-  _ = cell.rotated(turns, center)
-  _ = cell.reflected(mirror, center)
-  _ = (vector.rotated(turns), vector.reflected(mirror))
-}
-
-pub fn names_never_overflow(cell: Cell, side: Direction, tip: Diagonal, layout: Layout) {
-  proved require is_in_safe_range(cell)
-
-  claim never panics
-
-  _ = cell.edge(side)
-  _ = cell.corner(tip)
-  at = layout.row_column(cell)
-  _ = layout.cell(at.row, at.column)
-}
-
-pub fn shapes_never_overflow(from: Cell, to: Cell, step: Int, radius: Radius) {
-  proved require is_in_safe_range(from) and is_in_safe_range(to)
-  proved require 0 <= step <= steps_between(from, to)
-
-  claim never panics
-
-  _ = from.toward(to, step)
-  _ = from.ring(radius)
-}
-
-pub fn neighbors_never_overflow(cell: Cell, other: Cell, edge: Edge, corner: Corner) {
-  proved require is_in_safe_range(cell) and is_in_safe_range(other)
-  proved require is_in_safe_range(edge.cell) and is_in_safe_range(corner.cell)
-
-  claim never panics
-
-  _ = (cell.neighbors(), cell.edges(), cell.corners(), cell.edge_with(other))
-  _ = (edge.cells(), edge.corners())
-  _ = (corner.cells(), corner.edges(), corner.neighbors())
-}
-
-pub fn border_moves_never_overflow(
-  edge: Edge,
-  corner: Corner,
-  center: Cell,
-  turns: Int,
-  mirror: Mirror,
-) {
-  proved require is_in_safe_range(edge.cell) and is_in_safe_range(corner.cell)
-  proved require is_in_safe_range(center)
-
-  claim never panics
-
-  _ = (edge.rotated(turns, center), edge.reflected(mirror, center))
-  _ = (corner.rotated(turns, center), corner.reflected(mirror, center))
-}
-
-// This takes any of `pivot`'s corners and edges, even those named after a cell just out of range.
-pub fn pivots_never_overflow(cell: Cell, pivot: Cell, tip: Diagonal, side: Direction, turns: Int) {
-  proved require is_in_safe_range(cell) and is_in_safe_range(pivot)
-
-  claim never panics
-
-  _ = cell.rotated_about_corner(turns, pivot.corner(tip)) catch _ {}
-  _ = cell.rotated_about_edge(turns, pivot.edge(side)) catch _ {}
-}
-
-// Running out of memory isn't covered.
-pub fn lists_never_overflow(
-  from: Cell,
-  to: Cell,
-  radius: Radius,
-  layout: Layout,
-  rows: Size,
-  columns: Size,
-) {
-  proved require is_in_safe_range(from) and is_in_safe_range(to)
-  proved require rows * columns <= Int.max_value()
-
-  claim never panics
-
-  _ = from.line_to(to)
-  _ = from.disc(radius)
-  _ = layout.rectangle(rows, columns)
-}
-
-pub fn places_never_overflow(cell: Cell, radius: Radius, index: Int) {
-  proved require is_in_safe_range(cell) and index >= 0
-
-  claim never panics
-
-  (cluster, place) = cell.divide(radius)
-  _ = place.spiral_index()
-  _ = Vector.from_spiral_index(index)
-  _ = (cluster.center(), cluster.cells())
-}
-
-// A caller checks outside input with these, so each has to answer whatever it's given. A function's
-// own `claim never panics` wouldn't stop a `require` from being added to it.
-pub fn lookups_take_any_input(
-  cluster: Cluster,
-  region: Region,
-  cell: Cell,
-  other: Cell,
-  vector: Vector,
-  plane: Plane,
-  point: Point,
-) {
-  claim never panics
-
-  _ = cluster.has(cell)
-  _ = region.has(cell)
-  _ = cell.edge_with(other)
-  _ = vector.direction()
-  _ = plane.cell_at(point) catch _ {}
-}
-
-// This one holds for every cell, even at the ends of Int's range.
-pub fn divide_and_rebuild(cell: Cell, radius: Radius) -> Cell {
-  claim never panics
-  claim result == cell
-
-  (cluster, place) = cell.divide(radius)
-  cluster.cell(place)
 }
