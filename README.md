@@ -192,4 +192,4 @@ On cells and vectors whose coordinates are within ±2^60, and the edges and corn
 ## What's checked at run time
 The caller's mistakes under Limits panic, as do an overflow and building an edge or a corner under a second name. Reading a saved edge, corner or cluster that breaks its rule fails. It's tested, and not proved, that those checks are made.
 
-The code and its claims are in parts/, where vocabulary.stet says where cells, edges and corners lie. The laws that compare calls are in proved.stet and proofs/.
+The code and its claims are in parts/, where vocabulary.stet says where cells, edges and corners lie. The laws that compare calls are in laws/.

@@ -34,3 +34,4 @@ part proofs/planes
 part proofs/margins
 part proofs/pieces
 part proofs/outlines
+part laws/clusters
