@@ -3,6 +3,7 @@ import bytes { Bytes }
 import json { Json }
 import random
 import sim
+import ./tests/helpers { SavedRealm, cells_with_repeats }
 
 // How many more cells fit in the memory that a region holds. The region has to be moved here, since
 // a copy has no spare room.
@@ -18,24 +19,15 @@ test "spare room can be measured" {
   expect spare_room(Region { members }) == 9
 }
 
-// A list that's saved as the first is read as the second, with its repeats.
+// A list that's saved as this is read as a SavedRealm, with its repeats.
 data SavedCells is Json, Bytes { land: List<Cell> }
-data SavedRealm is Json, Bytes { land: Region }
-
-// Up to 200 cells near the origin. They may be all repeats, or scattered, or fill an area.
-fn some_cells(edit rng: random.Rng) -> List<Cell> {
-  var cells = List<Cell>()
-  width = 1 + rng.below(12)
-  for _ in 0..rng.below(200) { cells.push(Cell(rng.below(width), rng.below(width))) }
-  cells
-}
 
 test "a region has room for just its cells, however it was made" (seed: u64, turns: i8) {
   var rng = random.new(seed)
-  (cells, other) = (some_cells(edit rng), Region(some_cells(edit rng)))
+  (cells, other) = (cells_with_repeats(edit rng), Region(cells_with_repeats(edit rng)))
   (region, saved) = (Region(copy cells), SavedCells { land: copy cells })
   (plane, radius) = (Plane(:pointy_top, 1.0), rng.below(3))
-  expect spare_room(Region(some_cells(edit rng))) == 0
+  expect spare_room(Region(cells_with_repeats(edit rng))) == 0
   expect spare_room(json.decode<SavedRealm>(json.encode(saved)).land) == 0
   realm = bytes.try_decode<SavedRealm>(bytes.encode(saved)) else panic("any list of cells reads")
   expect spare_room(take realm.land) == 0

@@ -2,6 +2,7 @@
 import hexgrid { Cell, Plane, Point, Region, Vector, cell_count, origin }
 import math { tau }
 import random
+import ../tests/loops { loop_sizes }
 
 // Each job takes a few seconds at most. This leaves room for a slow or busy machine, and still
 // catches a cost that grows with the square of the size, or with the empty space.
@@ -15,10 +16,6 @@ fn check(job: Str, work: fn() -> Bool) {
   Console.print("{job}: {taken}")
   if not is_right { panic("the answer is wrong") }
   if taken > time_limit { panic("that took too long") }
-}
-
-fn loop_sizes(region: Region) -> List<List<Int>> {
-  region.outlines().map(outline => outline.loops().map(corners => corners.size))
 }
 
 fn covered(shape: [List<Point>]) -> Region {

@@ -1,7 +1,5 @@
 import hexgrid { Cell, Vector, origin }
-import sim
-import tasks
-import ./helpers { Coordinate, patch }
+import ./helpers { Coordinate, expect_panic, patch }
 
 expect Vector(1, 2).plus(Vector(3, -7)) == Vector(4, -5)
 expect Vector(1, 2).minus(Vector(3, -7)) == Vector(-2, 9)
@@ -43,8 +41,7 @@ test "distance is what a breadth-first search finds" {
 }
 
 test "an overflow panics, and doesn't wrap" {
-  sim.allow_panics(2)
   last = Cell(Int.max_value(), 0)
-  expect tasks.isolated(() => last.neighbor(:east)) fails tasks.StopReport { .. }
-  expect tasks.isolated(() => last.distance_to(Cell(-1, 0))) fails tasks.StopReport { .. }
+  expect_panic(() => last.neighbor(:east))
+  expect_panic(() => last.distance_to(Cell(-1, 0)))
 }

@@ -1,6 +1,6 @@
 import hexgrid { Cell, Direction, Orientation, Plane, Point, Region, Vector, origin }
 import random
-import ./helpers { patch, speckle }
+import ./helpers { part_of_a_disc, patch }
 
 const screen: Plane = Plane(:pointy_top, 10.0)
 
@@ -102,14 +102,14 @@ fn drawn(region: Region, plane: Plane) -> List<List<Point>> {
 }
 
 test "covering a region's outlines gives it back" (seed: u64) {
-  (plane, region) = (each_plane(), Region(speckle(seed)))
+  (plane, region) = (each_plane(), Region(part_of_a_disc(seed)))
   expect plane.cover(drawn(region, plane)) == region
 }
 
 type Drawable = Int where -(1 << 45) + 6 <= it <= (1 << 45) - 6
 
 test "so does covering far ones" (seed: u64, q: Drawable, r: Drawable, orientation: Orientation) {
-  near = Region(speckle(seed))
+  near = Region(part_of_a_disc(seed))
   (plane, region) = (Plane(orientation, 0.7), near.union(near.plus(Vector(q, r))))
   expect plane.cover(drawn(region, plane)) == region
 }
@@ -158,7 +158,7 @@ test "outlines cover back however coarse floats are, if the sizes allow for it" 
   var rng = random.new(seed)
   ((x, x_size), (y, y_size)) = (coarse_axis(edit rng), coarse_axis(edit rng))
   plane = Plane { orientation, x_size, y_size, origin_at: Point(x, y) }
-  near = Region(speckle(seed))
+  near = Region(part_of_a_disc(seed))
   region = near.union(near.plus(Vector(q, r)))
   expect plane.cover(drawn(region, plane)) == region
 }

@@ -1,5 +1,5 @@
 import hexgrid { Cell, Region, Vector, max_radius, origin }
-import ./helpers { Coordinate, scatter }
+import ./helpers { Coordinate, cells_of_bits }
 
 test "a ring grows into a disc, which shrinks to a smaller one" {
   ring = Region(origin.ring(1))
@@ -40,12 +40,12 @@ test "growing adds each cell's disc" (
   q: Coordinate,
   r: Coordinate,
 ) {
-  cells = scatter(bits).map(cell => Cell(3 * cell.q, 3 * cell.r).plus(Vector(q, r)))
+  cells = cells_of_bits(bits).map(cell => Cell(3 * cell.q, 3 * cell.r).plus(Vector(q, r)))
   expect Region(cells).grown(radius) == Region(cells.flat_map(cell => cell.disc(radius)))
 }
 
 test "shrinking keeps the cells whose discs fit" (bits: u64, radius: SmallRadius, far: Coordinate) {
-  gaps = scatter(bits).map(cell => Cell(5 * cell.q, 5 * cell.r))
+  gaps = cells_of_bits(bits).map(cell => Cell(5 * cell.q, 5 * cell.r))
   cells = Set.of(origin.disc(12)).difference(Set.of(gaps))
   kept = cells.filter(cell => cell.disc(radius).all(near => cells.has(near)))
   expect Region(cells.keys()).shrunk(radius) == Region(kept.keys())

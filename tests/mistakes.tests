@@ -4,13 +4,7 @@ import hexgrid {
   max_radius, origin,
 }
 import json { Json }
-import sim
-import tasks
-
-fn expect_panic<T: Owned>(call: fn() -> T) {
-  sim.allow_panics(1)
-  expect tasks.isolated(() => { _ = call() }) fails tasks.StopReport { reason: :panic, .. }
-}
+import ./helpers { expect_panic }
 
 test "a cell size is finite, and isn't 0" {
   size = each(0.0, -0.0, F64.nan(), F64.infinity(), -F64.infinity())

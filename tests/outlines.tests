@@ -1,5 +1,6 @@
 import hexgrid { Cell, Corner, Diagonal, Direction, Edge, Outline, Plane, Region, Vector, origin }
-import ./helpers { Coordinate, plain_pieces, speckle }
+import ./helpers { Coordinate, part_of_a_disc, plain_pieces }
+import ./loops { loop_sizes }
 
 expect Region([]).border().is_empty() and Region([]).outlines().is_empty()
 expect Region([origin]).border() == origin.edges()
@@ -12,7 +13,7 @@ test "a border goes through the cells in order, and clockwise from the east arou
 }
 
 test "any border lists each cell's bare edges in turn" (seed: u64) {
-  cells = speckle(seed).sorted()
+  cells = part_of_a_disc(seed).sorted()
   bare = cells.flat_map(cell => {
     Direction.all.filter(side => not cells.has(cell.neighbor(side))).map(side => cell.edge(side))
   })
@@ -32,10 +33,6 @@ test "a loop starts at the first corner that's on it" {
   expect outline.holes.is_empty() and outline.outer.size == 12
   expect outline.outer[..5] == origin.corners()[1..]
   expect outline.outer[5] == Cell(1, 0).corner(:north)
-}
-
-fn loop_sizes(region: Region) -> List<List<Int>> {
-  region.outlines().map(outline => outline.loops().map(corners => corners.size))
 }
 
 test "an island in a hole has its own outline" {
@@ -87,7 +84,7 @@ fn plain_border(cells: [Cell]) -> Set<Edge> {
 }
 
 test "the border and the outlines have each border edge once" (seed: u64, far: Coordinate) {
-  cells = speckle(seed).map(cell => cell.plus(Vector(far, -far)))
+  cells = part_of_a_disc(seed).map(cell => cell.plus(Vector(far, -far)))
   (region, expected) = (Region(cells), plain_border(cells))
   along = region.outlines().flat_map(outline => outline.loops()).flat_map(line => edges_along(line))
   for edges in [region.border(), along] {
@@ -96,7 +93,7 @@ test "the border and the outlines have each border edge once" (seed: u64, far: C
 }
 
 test "each loop goes around the right cells, the right way, from the right corner" (seed: u64) {
-  cells = speckle(seed)
+  cells = part_of_a_disc(seed)
   (outlines, pieces) = (Region(cells).outlines(), plain_pieces(cells))
   expect outlines.size == pieces.size
   for index, piece in pieces {

@@ -1,5 +1,5 @@
 import hexgrid { Cell, Region, Vector, origin }
-import ./helpers { Coordinate, plain_pieces, speckle }
+import ./helpers { Coordinate, part_of_a_disc, plain_pieces }
 
 expect Region([]).pieces().is_empty()
 
@@ -17,6 +17,6 @@ test "a piece may have holes" {
 }
 
 test "pieces match a plain model" (seed: u64, q: Coordinate, r: Coordinate) {
-  cells = speckle(seed).map(cell => cell.plus(Vector(q, r)))
+  cells = part_of_a_disc(seed).map(cell => cell.plus(Vector(q, r)))
   expect Region(cells).pieces().map(piece => piece.cells().list()) == plain_pieces(cells)
 }

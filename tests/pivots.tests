@@ -1,6 +1,6 @@
 import hexgrid { Cell, Direction, Plane, Point, Region, TurnError, origin }
 import math { tau }
-import ./helpers { Coordinate, scatter }
+import ./helpers { Coordinate, cells_of_bits }
 
 test "three cells trade places about their corner" {
   corner = origin.corner(:south_east)
@@ -129,7 +129,7 @@ test "the empty region stays empty by any turns" (cell: Cell, turns: Int) {
 }
 
 test "a region turns as its cells do" (bits: u64, q: Coordinate, r: Coordinate, times: i32) {
-  cells = scatter(bits)
+  cells = cells_of_bits(bits)
   (corner_turns, edge_turns) = (2 * Int(times), 3 * Int(times))
   for corner in Cell(q, r).corners() {
     expect Region(cells).rotated_about_corner(corner_turns, corner)

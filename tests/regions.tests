@@ -1,7 +1,7 @@
-import bytes { Bytes }
+import bytes
 import hexgrid { Cell, Region, Vector, origin }
-import json { Json }
-import ./helpers { Coordinate, mirrors, patch, scatter }
+import json
+import ./helpers { Coordinate, SavedRealm, cells_of_bits, mirrors, patch }
 
 test "order and repeats don't matter" {
   region = Region([Cell(1, 0), origin, Cell(1, 0), Cell(0, 1)])
@@ -20,15 +20,15 @@ test "a region has just the cells that it's made from" (cells: List<Cell>, other
 }
 
 test "regions combine as sets do" (left: u64, right: u64) {
-  (a, b) = (Region(scatter(left)), Region(scatter(right)))
-  expect a.union(b) == Region(scatter(left | right))
-  expect a.intersection(b) == Region(scatter(left & right))
-  expect a.difference(b) == Region(scatter(left & ~right))
+  (a, b) = (Region(cells_of_bits(left)), Region(cells_of_bits(right)))
+  expect a.union(b) == Region(cells_of_bits(left | right))
+  expect a.intersection(b) == Region(cells_of_bits(left & right))
+  expect a.difference(b) == Region(cells_of_bits(left & ~right))
   expect patch(origin, 5).filter(cell => a.has(cell)) == a.cells()
 }
 
 test "a region moves as its cells do" (bits: u64, q: Coordinate, r: Coordinate, turns: Int) {
-  cells = scatter(bits)
+  cells = cells_of_bits(bits)
   (region, center, move) = (Region(cells), Cell(q, r), Vector(q, r))
   expect region.plus(move) == Region(cells.map(cell => cell.plus(move)))
   expect region.minus(move) == Region(cells.map(cell => cell.minus(move)))
@@ -40,10 +40,6 @@ test "a region moves as its cells do" (bits: u64, q: Coordinate, r: Coordinate, 
       == Region(cells.map(cell => cell.reflected(mirror, center)))
   }
 }
-
-data SavedRealm { land: Region }
-
-SavedRealm is Json, Bytes
 
 test "a saved region reads back" (cells: List<Cell>) {
   realm = SavedRealm { land: Region(cells) }
