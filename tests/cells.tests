@@ -20,7 +20,12 @@ test "cells and vectors sort by q, and then by r" (a: Cell, b: Cell) {
   expect (a < b) == is_before and (Vector(a.q, a.r) < Vector(b.q, b.r)) == is_before
 }
 
-test "a move can be undone" (q: Coordinate, r: Coordinate, dq: Coordinate, dr: Coordinate) {
+test "moving a cell by a vector can be undone" (
+  q: Coordinate,
+  r: Coordinate,
+  dq: Coordinate,
+  dr: Coordinate,
+) {
   moved = Cell(q, r).plus(Vector(dq, dr))
   expect moved.minus(Vector(dq, dr)) == Cell(q, r)
   expect Cell(q, r).vector_to(moved) == Vector(dq, dr)

@@ -67,9 +67,11 @@ fn expect_rebuilt(cell: Cell, radius: Radius) {
   expect cluster.has(cell)
 }
 
-test "any cell is rebuilt" (cell: Cell, radius: Radius) { expect_rebuilt(cell, radius) }
+test "any cell is rebuilt from its cluster and place" (cell: Cell, radius: Radius) {
+  expect_rebuilt(cell, radius)
+}
 
-test "the farthest cells are rebuilt" {
+test "the farthest cells are rebuilt from their clusters and places" {
   ends = [Int.min_value(), 0, Int.max_value()]
   expect_rebuilt(Cell(each(ends), each(ends)), each(0, 1, 2, max_radius))
 }

@@ -35,7 +35,7 @@ test "a shape covers no more cells than its bounding box allows" (seed: u64) {
   expect F64(plane.cover(shape).count()) <= box_limit(plane, shape.flatten())
 }
 
-test "nor does a shape that fills its box, however thin" (q: i8, r: i8) {
+test "a shape that fills its bounding box keeps to the box's limit, however thin" (q: i8, r: i8) {
   plane = each_plane()
   (start, end) = (plane.center(origin), plane.center(Cell(q % 12, r % 12)))
   margin = Point(plane.x_size.abs(), plane.y_size.abs()) * 1e-9

@@ -9,7 +9,12 @@ test "covering a region's outlines gives it back" (seed: u64) {
   expect plane.cover(drawn(region, plane)) == region
 }
 
-test "so does covering far ones" (seed: u64, q: Drawable, r: Drawable, orientation: Orientation) {
+test "outlines cover back however far from the origin they are" (
+  seed: u64,
+  q: Drawable,
+  r: Drawable,
+  orientation: Orientation,
+) {
   near = Region(part_of_a_disc(seed))
   (plane, region) = (Plane(orientation, 0.7), near.union(near.plus(Vector(q, r))))
   expect plane.cover(drawn(region, plane)) == region
@@ -30,7 +35,7 @@ test "outlines cover back where the size is just twice the gap between floats" {
   expect region.count() == 79 and plane.cover(drawn(region, plane)) == region
 }
 
-test "with a smaller size, an outline may cover other cells, and doesn't fail" {
+test "where the size is under twice the gap between floats, an outline may cover other cells" {
   plane = Plane(:pointy_top, 140.0, Point(1.8e18, 0.0))
   expect plane.cover([plane.outline(origin).list()]) == Region([])
 }

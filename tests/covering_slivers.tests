@@ -69,7 +69,10 @@ test "on any plane, a side and its way back enclose nothing" (plane: Plane, a: P
   expect plane.cover([[a, b]]) == Region([])
 }
 
-test "nor do they between any two cells" (from: (Drawable, Drawable), to: (Drawable, Drawable)) {
+test "a side between any two cells and its way back enclose nothing" (
+  from: (Drawable, Drawable),
+  to: (Drawable, Drawable),
+) {
   plane = Plane(each(Orientation.all), 0.7, Point(0.1, -0.3))
   ends = [plane.center(Cell(from.0, from.1)), plane.center(Cell(to.0, to.1))]
   expect plane.cover([ends.list()]) == Region([])

@@ -37,7 +37,7 @@ test "districts share out their cells if each lists the corner that's along its 
 }
 
 // As floats, the three centers aren't quite in line.
-test "a district that leaves that corner out may lose cells" {
+test "districts may lose cells if one leaves out a corner that's along its side" {
   (a, m, b) = (screen.center(Cell(0, -5)), screen.center(Cell(0, 3)), screen.center(Cell(0, 5)))
   (l, r) = (Point(-100.0, 0.0), Point(100.0, 0.0))
   found =
@@ -46,7 +46,10 @@ test "a district that leaves that corner out may lose cells" {
     == [Cell(0, 1), Cell(0, 2), Cell(0, 3)]
 }
 
-test "listing the corners works along any line of centers" (seed: u64, side: Direction) {
+test "tiles that list their shared corners share out any line of centers" (
+  seed: u64,
+  side: Direction,
+) {
   plane = each_plane()
   var rng = random.new(seed)
   way = side.vector().plus(side.rotated(1).vector().scaled(rng.below(2)))

@@ -7,7 +7,7 @@ fn bearing(point: Point) -> F64 {
   point.x.atan2(-point.y).to_degrees().round().floor_mod(360.0)
 }
 
-test "each name points the way that it says" {
+test "each compass name for flat tops points the way that it says" {
   (side, tip, degrees) = each(
     (flat.north, flat.north_east_corner, 0.0),
     (flat.north_east, flat.east_corner, 60.0),

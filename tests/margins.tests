@@ -20,7 +20,7 @@ expect Region([origin, Cell(1_000_000_000_000_000, -1_000_000_000_000_000)]).gro
 expect Region([]).grown(max_radius) == Region([])
 expect Region(origin.disc(3)).shrunk(max_radius) == Region([])
 
-test "radius 0 changes nothing" (cells: List<Cell>) {
+test "growing or shrinking by radius 0 changes nothing" (cells: List<Cell>) {
   region = Region(cells)
   expect region.grown(0) == region and region.shrunk(0) == region
 }

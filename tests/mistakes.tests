@@ -39,24 +39,24 @@ test "a saved cluster reads back, but not with a radius out of range" {
   expect json.try_decode<SavedMast>(text.replace("7", each("-1", "1753413056"))) is none
 }
 
-test "a place is inside its cluster" {
+test "a place outside its cluster panics" {
   cluster = Cluster(Cell(1, -2), each(0, 3, max_radius))
   place = each(Direction.all).vector().scaled(cluster.radius + 1)
   expect_panic(() => cluster.cell(place))
 }
 
-test "a rectangle's rows and columns aren't negative" {
+test "a rectangle of negative rows or columns panics" {
   (rows, columns) = each((-1, 0), (0, -1), (-1, -1))
   expect_panic(() => Layout.odd_rows.rectangle(rows, columns))
 }
 
-test "a step is on its line" {
+test "a step off its line panics" {
   end = each(origin, Cell(3, -1))
   step = each(-1, origin.distance_to(end) + 1)
   expect_panic(() => origin.toward(end, step))
 }
 
-test "a spiral index isn't negative" {
+test "a negative spiral index panics" {
   index = each(-1, Int.min_value())
   expect_panic(() => Vector.from_spiral_index(index))
 }

@@ -30,7 +30,7 @@ test "three turns about an edge take a cell to the other side" {
   expect Cell(2, 1).rotated_about_edge(-3, origin.edge(:south_east)) == Cell(-2, 0)
 }
 
-test "a far-off corner or edge is exact" {
+test "turning about a far-off corner or edge is exact" {
   n = 100_000_000_000_000_000
   expect origin.rotated_about_corner(2, Cell(n, -n).corner(:south_east)) == Cell(n + 1, -2 * n)
   expect origin.rotated_about_edge(3, Cell(n, -n).edge(:east)) == Cell(2 * n + 1, -2 * n)
@@ -54,7 +54,7 @@ test "the error for landing between cells says which turns work" {
 
 const far = 1 << 60
 
-test "turning there and back works at the ends of the range" {
+test "turning about a corner or an edge and back works at the ends of the range" {
   cell = Cell(each(-far, far), each(-far, far))
   pivot = Cell(each(-far, far), each(-far, far))
   for corner in pivot.corners() {
@@ -114,21 +114,23 @@ test "a row of three turns about a corner or an edge" {
 
 test "a region's turns fail if its cells would land between cells" {
   region = Region(origin.disc(each(0, 2)))
-  expect region.rotated_about_corner(each(-1, 1, 3), origin.corner(:north)) fails :between_cells
+  corner = each(origin.corner(:north), origin.corner(:south_east))
+  expect region.rotated_about_corner(each(-1, 1, 3), corner) fails :between_cells
   expect region.rotated_about_edge(each(-1, 1, 2, 4), origin.edge(:east)) fails :between_cells
 }
 
-test "one turn about a corner fails for a single cell, and leaves the empty region empty" {
-  expect Region([origin]).rotated_about_corner(1, origin.corner(:south_east)) fails :between_cells
-  expect Region([]).rotated_about_corner(1, origin.corner(:south_east)) == Region([])
-}
-
-test "the empty region stays empty by any turns" (cell: Cell, turns: Int) {
-  expect Region([]).rotated_about_corner(turns, cell.corner(:south)) == Region([])
+test "the empty region stays empty by any turns" (cell: Cell, any_turns: Int) {
+  (turns, corner) = each((any_turns, cell.corner(:south)), (1, origin.corner(:south_east)))
+  expect Region([]).rotated_about_corner(turns, corner) == Region([])
   expect Region([]).rotated_about_edge(turns, cell.edge(:east)) == Region([])
 }
 
-test "a region turns as its cells do" (bits: u64, q: Coordinate, r: Coordinate, times: i32) {
+test "a region turns about a corner or an edge as its cells do" (
+  bits: u64,
+  q: Coordinate,
+  r: Coordinate,
+  times: i32,
+) {
   cells = cells_of_bits(bits)
   (corner_turns, edge_turns) = (2 * Int(times), 3 * Int(times))
   for corner in Cell(q, r).corners() {

@@ -136,7 +136,11 @@ test "a plane's units don't change its answers" (q: i8, r: i8, x: i8, y: i8) {
   }
 }
 
-test "outlines meet exactly" (q: Coordinate, r: Coordinate, tip: Diagonal) {
+test "the outlines of neighboring cells meet at exactly the same points" (
+  q: Coordinate,
+  r: Coordinate,
+  tip: Diagonal,
+) {
   plane = Plane(each(Orientation.all), 0.7, Point(0.1, -0.3))
   corner = Cell(q, r).corner(tip)
   expect corner.cells().all(cell => plane.outline(cell).has(plane.corner(corner)))

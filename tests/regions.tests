@@ -3,7 +3,7 @@ import hexgrid { Cell, Region, Vector, origin }
 import json
 import ./helpers { Coordinate, SavedRealm, cells_of_bits, mirrors, patch }
 
-test "order and repeats don't matter" {
+test "the order and repeats of a region's cells don't matter" {
   region = Region([Cell(1, 0), origin, Cell(1, 0), Cell(0, 1)])
   expect region.count() == 3 and region.cells() == [origin, Cell(0, 1), Cell(1, 0)]
   expect region == Region([Cell(0, 1), Cell(1, 0), origin])

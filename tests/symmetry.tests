@@ -15,7 +15,12 @@ expect Cell(7, 5).rotated(1, center: Cell(5, 5)) == Cell(5, 7)
 expect Cell(0, 2).reflected(:through_edge(:east)) == Cell(2, -2)
 expect Cell(7, 5).reflected(:through_corner(:north), center: Cell(5, 5)) == Cell(3, 5)
 
-test "turns add up" (q: Coordinate, r: Coordinate, first: i32, second: i32) {
+test "two rotations are the same as one by the sum of their turns" (
+  q: Coordinate,
+  r: Coordinate,
+  first: i32,
+  second: i32,
+) {
   expect Vector(q, r).rotated(first).rotated(second) == Vector(q, r).rotated(Int(first) + second)
 }
 
