@@ -1,7 +1,7 @@
-// The examples in README.md.
+// Several calls in a row, as a user would make them.
 import hexgrid { Cell, Cluster, Layout, Plane, Point, Region, RowColumn, Vector, origin }
 
-test "a tour" {
+test "one cell moves, turns, shares an edge, converts and divides" {
   // Cells move by vectors, and turn in sixths of a circle.
   camp = origin.plus(Vector(2, -1).scaled(2))
   expect camp == Cell(4, -2) and origin.distance_to(camp) == 4
@@ -24,7 +24,7 @@ test "a tour" {
   expect cluster.cell(place) == camp
 }
 
-test "from a shape to its outlines" {
+test "a covered park with a pond has outlines that cover it again" {
   // A square park with a pond in it. Each loop of points closes by itself.
   map = Plane(:pointy_top, size: 10.0)
   fence = [Point(-20.0, -20.0), Point(20.0, -20.0), Point(20.0, 20.0), Point(-20.0, 20.0)]
