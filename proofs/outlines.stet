@@ -224,6 +224,7 @@ proof fn path_closes(
   prove every from: Corner {
     if rest.get(from) is some(to) { not corners.has(to) }
   } by {
+    // The one step that ends at a corner of the loop starts at the loop's corner before it.
     if rest.get(from) is some(to) and corners.find(to) is some(i) {
       prove all.get(corners[if i > 0 { i - 1 } else { corners.size - 1 }]) == to
     }
